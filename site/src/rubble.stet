@@ -1,0 +1,87 @@
+// Every grain there is: on the moon, in flight or escaped. Other modules can only move grains
+// through these methods, so the count holds whatever they do.
+//
+// The moon is seen from above its pole. Each cell holds a pile of grains that stands on the plane
+// of the equator, and the far half of the moon is taken to mirror the near one.
+import ./geometry { Vec3 }
+import ./grid { Cell }
+
+pub const total = 300_000
+
+// A grain in flight. It's placed against the stars, which don't turn, with the moon's center at 0.
+pub data Grain { at: Vec3, velocity: Vec3 }
+
+pub type Rubble {
+  pub readonly piles: List<Size>,
+  pub readonly flying: List<Grain>,
+  pub readonly escaped: Size,
+} where piles.size == grid.cell_count
+  claim @piles.sum() + @flying.size + @escaped == total
+
+pub data Census { on_moon: Int, in_flight: Int, escaped: Int }
+
+// Heaps up the piles that are wanted, for as long as the grains last. The rest start as escaped.
+pub fn Rubble.new(wanted: fn(Cell) -> Size) -> Rubble {
+  var rubble = Rubble { piles: List.filled(grid.cell_count, 0), flying: [], escaped: total }
+  for cell in 0..grid.cell_count { rubble.gather(cell, wanted(cell)) }
+  rubble
+}
+
+fn Rubble.gather(edit self, cell: Cell, wanted: Size) {
+  count = min(wanted, @escaped)
+  @piles[cell] += count
+  @escaped -= count
+}
+
+pub fn Rubble.census(self) -> Census {
+  claim result.on_moon + result.in_flight + result.escaped == 300_000
+  claim result.on_moon >= 0 and result.in_flight >= 0 and result.escaped >= 0
+
+  Census { on_moon: @piles.sum(), in_flight: @flying.size, escaped: @escaped }
+}
+
+// Puts the top grain of a pile in flight, if there is one.
+pub fn Rubble.launch(edit self, cell: Cell, grain: Grain) {
+  spec lifted = min(old @piles[cell], 1)
+  claim @piles[cell] == old @piles[cell] - lifted and @flying.size == old @flying.size + lifted
+  claim every other: Cell { other == cell or @piles[other] == (old @piles)[other] }
+
+  if @piles[cell] == 0 { return }
+  @piles[cell] -= 1
+  @flying.push(grain)
+}
+
+// Lets the caller steer each grain in flight, but not add or remove one.
+pub fn Rubble.steer(edit self, change: fn(edit Grain)) {
+  claim @piles == old @piles and @escaped == old @escaped
+
+  for edit grain in @flying { change(edit grain) }
+}
+
+// Puts a flying grain on top of a pile. The last grain in flight takes over its index.
+pub fn Rubble.land(edit self, index: Size, cell: Cell) {
+  require index < @flying.size
+  claim @piles[cell] == old @piles[cell] + 1 and @escaped == old @escaped
+  claim every other: Cell { other == cell or @piles[other] == (old @piles)[other] }
+
+  _ = @flying.swap_remove(index)
+  @piles[cell] += 1
+}
+
+// Gives up a flying grain as escaped. The last grain in flight takes over its index.
+pub fn Rubble.lose(edit self, index: Size) {
+  require index < @flying.size
+  claim @escaped == old @escaped + 1 and @piles == old @piles
+
+  _ = @flying.swap_remove(index)
+  @escaped += 1
+}
+
+// Brings an escaped grain back into flight, if there is one.
+pub fn Rubble.recall(edit self, grain: Grain) {
+  claim @escaped == max(old @escaped - 1, 0) and @piles == old @piles
+
+  if @escaped == 0 { return }
+  @escaped -= 1
+  @flying.push(grain)
+}
