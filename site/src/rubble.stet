@@ -4,7 +4,8 @@
 // The moon is seen from above its pole. Each cell holds a pile of grains that stands on the plane
 // of the equator, and the far half of the moon is taken to mirror the near one.
 import ./geometry { Vec3 }
-import ./grid { Cell }
+import ./grid { Cell, Heading }
+import ./slope { Forces, Grip }
 
 pub const total = 300_000
 
@@ -38,6 +39,37 @@ pub fn Rubble.census(self) -> Census {
   claim result.on_moon >= 0 and result.in_flight >= 0 and result.escaped >= 0
 
   Census { on_moon: @piles.sum(), in_flight: @flying.size, escaped: @escaped }
+}
+
+// Slides a pile's top grain down the local slope if that exceeds its grip, and says which way it
+// went. Nothing else moves a grain from one pile to another, short of putting it in flight.
+pub fn Rubble.slide(edit self, cell: Cell, forces: Forces, grip: Grip) -> Heading? {
+  spec before = old @piles
+  spec local = slope.steepest(before, cell, forces)
+
+  claim (result is not none) == (before[cell] > 0 and local.steepness > grip)
+  claim if result is none { @piles == before }
+  claim if result is some(heading) {
+    to = grid.neighbor(cell, heading)
+    heading == local.heading
+      and @piles[cell] == before[cell] - 1
+      and @piles[to] == before[to] + 1
+      and every other: Cell {
+        other == cell or other == to or @piles[other] == before[other]
+      }
+  }
+
+  // However slopes are measured, no grain may slide uphill or along the level.
+  claim if result is some(heading) {
+    slope.work(forces, slope.step_toward(before, cell, heading)) > 0
+  }
+
+  if @piles[cell] == 0 { return none }
+  descent = slope.steepest(@piles, cell, forces)
+  if descent.steepness <= grip { return none }
+  @piles[cell] -= 1
+  @piles[grid.neighbor(cell, descent.heading)] += 1
+  descent.heading
 }
 
 // Puts the top grain of a pile in flight, if there is one.

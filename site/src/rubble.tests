@@ -26,3 +26,25 @@ test "a heap can't be made of more grains than there are" {
   rubble.recall(grain)
   expect rubble.census() == Census { on_moon: 300_000, in_flight: 0, escaped: 0 }
 }
+
+fn pulled_east(spin: Int) -> Forces {
+  Forces {
+    gravity: slope.Vector { x: 0, y: 0, z: -100 },
+    spin: slope.Vector { x: spin, y: 0, z: 0 },
+  }
+}
+
+test "a grain holds on a slope that equals its grip, and slides on one that exceeds it" {
+  // The top grain of seven has six to fall in one cell, which is 45 degrees.
+  var rubble = one_pile(7)
+  expect rubble.slide(0, pulled_east(0), 500) is none
+  expect rubble.slide(0, pulled_east(0), 499) is not none
+  expect rubble.piles[0] == 6
+}
+
+test "spin slides a grain across flat ground" {
+  var rubble = one_pile(1)
+  expect rubble.slide(0, pulled_east(0), 0) is none
+  expect rubble.slide(0, pulled_east(-80), 300) == some(:west)
+  expect rubble.piles[grid.cell_at(-1, 0)] == 1
+}

@@ -1,0 +1,86 @@
+// The rule for when a resting grain slides, and where to. It's all in whole numbers, so that it can
+// be proved.
+import ./grid { Cell, Heading }
+
+// A pile of this many grains is as tall as a cell is wide.
+pub const grains_per_cell = 6
+
+pub data Vector { x: Int, y: Int, z: Int }
+
+// What acts on a resting grain. Any unit will do, since a slope depends only on the direction.
+pub data Forces { gravity: Vector, spin: Vector }
+
+// A slope is measured by the square of its sine, in thousandths, which needs no square root. Level
+// ground is 0, 30 degrees is 250, 45 degrees is 500, and a sheer drop is 1000.
+pub const sheer = 1000
+
+// The steepest slope that a grain can rest on.
+pub type Grip = Int where 0 <= it <= sheer
+
+pub data Descent { heading: Heading, steepness: Int }
+
+fn Vector.dot(self, other: Vector) -> Int { @x * other.x + @y * other.y + @z * other.z }
+
+fn Vector.length_squared(self) -> Int {
+  claim result > 0 or (@x == 0 and @y == 0 and @z == 0)
+
+  @dot(self)
+}
+
+fn Forces.down(self) -> Vector {
+  Vector { x: @gravity.x + @spin.x, y: @gravity.y + @spin.y, z: @gravity.z + @spin.z }
+}
+
+// The work that gravity and spin together do on a grain that takes this step.
+pub spec fn work(forces: Forces, step: Vector) -> Int {
+  (forces.gravity.x + forces.spin.x) * step.x
+    + (forces.gravity.y + forces.spin.y) * step.y
+    + (forces.gravity.z + forces.spin.z) * step.z
+}
+
+// How steeply a step falls below the level. It's 0 for one that's level or uphill.
+pub fn steepness(forces: Forces, step: Vector) -> Int {
+  claim result >= 0
+  claim if work(forces, step) <= 0 { result == 0 }
+
+  down = forces.down()
+  fall = down.dot(step)
+  if fall <= 0 { return 0 }
+  share_of_sheer(fall, down.length_squared(), step.length_squared())
+}
+
+// The sine of a slope is its fall, over the lengths of the force and of the step.
+fn share_of_sheer(fall: Int, force_squared: Int, step_squared: Int) -> Int {
+  proved require fall > 0 and force_squared > 0 and step_squared > 0
+  claim result >= 0
+
+  sheer * fall * fall / (force_squared * step_squared)
+}
+
+// The way from a pile's top grain to where it would lie on a neighboring pile, in grains.
+pub fn step_toward(piles: [Size], cell: Cell, heading: Heading) -> Vector {
+  require piles.size == grid.cell_count
+
+  Vector {
+    x: heading.dx * grains_per_cell,
+    y: heading.dy * grains_per_cell,
+    z: piles[grid.neighbor(cell, heading)] + 1 - piles[cell],
+  }
+}
+
+// The local slope, which is that of the steepest step to a neighbor.
+pub fn steepest(piles: [Size], cell: Cell, forces: Forces) -> Descent {
+  require piles.size == grid.cell_count
+  claim result.steepness == steepness(forces, step_toward(piles, cell, result.heading))
+  claim every heading: Heading {
+    steepness(forces, step_toward(piles, cell, heading)) <= result.steepness
+  }
+
+  var best = Descent { heading: :east, steepness: -1 }
+  for heading in Heading.all {
+    found = steepness(forces, step_toward(piles, cell, heading))
+    if found > best.steepness { best = Descent { heading, steepness: found } }
+  }
+
+  best
+}
