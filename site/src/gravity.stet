@@ -1,0 +1,105 @@
+// A coarse gravity field, worked out from the heap itself. Each block of cells is lumped into one
+// upright rod, the rods' pulls are added up at each node of a lattice, and places between the nodes
+// get a blend. Places here turn with the moon, and are measured from its center.
+import math { pi }
+import ./geometry { Vec2, Vec3, vec2, vec3 }
+import ./grid
+import ./mass { Mass }
+import ./slope { grains_per_cell }
+
+// A perfect ball of rubble would shed from its equator at this many radians a second.
+pub const ball_limit = 0.75
+
+// The pull of one grain and its mirror image, from one cell away.
+const grain_pull = ball_limit * ball_limit * 3.0 / (4.0 * pi) * 2.0 / F64(grains_per_cell)
+
+// The lattice runs this far from the center in x and y. It needs no nodes below the equator.
+pub const extent = 64
+const spacing = 4
+const across = 2 * extent / spacing + 1
+const layers = 11
+
+// A rod stands for a whole block, so its pull is blurred over about half of one.
+const blur = 2.0
+
+data Rod { at: Vec2, height: F64, grains: F64 }
+
+pub type Field { nodes: List<Vec3>, rods: List<Rod> = [], grains: F64 = 0.0, next_row: Int = 0 }
+
+pub fn Field.new(piles: [Size], heap: Mass) -> Field {
+  var field = Field { nodes: List.filled(across * across * layers, vec3(0, 0, 0)) }
+  for _ in 0..across { field.refresh_row(piles, heap) }
+  field
+}
+
+// The heap changes slowly, so each step renews one row, and the whole field takes half a second.
+pub fn Field.refresh_row(edit self, piles: [Size], heap: Mass) {
+  if @next_row == 0 { (@rods, @grains) = (lump(piles, heap), F64(heap.grains)) }
+
+  y = F64(@next_row * spacing - extent)
+  for column in 0..across {
+    for layer in 0..layers {
+      place = vec3(F64(column * spacing - extent), y, F64(layer * spacing))
+      @nodes[(@next_row * across + column) * layers + layer] = pull_of(@rods, place)
+    }
+  }
+
+  @next_row = (@next_row + 1) % across
+}
+
+fn lump(piles: [Size], heap: Mass) -> List<Rod> {
+  blocks = grid.width / spacing
+  var rods = List.filled(blocks * blocks, Rod { at: vec2(0, 0), height: 0.0, grains: 0.0 })
+  for cell in heap.cells {
+    edit rod = rods[cell / grid.width / spacing * blocks + cell % grid.width / spacing]
+    rod.grains += F64(piles[cell])
+    share = F64(piles[cell]) / rod.grains
+    rod.at = rod.at.mix(grid.offset(cell, heap.center), share)
+    rod.height += (mass.height(piles[cell]) - rod.height) * share
+  }
+
+  rods.filter(rod => rod.grains > 0.0)
+}
+
+// Each rod runs from its height above the equator to as far below it.
+fn pull_of(rods: [Rod], place: Vec3) -> Vec3 {
+  var x = 0.0, y = 0.0, z = 0.0
+  for rod in rods {
+    (dx, dy) = (rod.at.x - place.x, rod.at.y - place.y)
+    aside_squared = dx * dx + dy * dy + blur * blur
+    (over_top, over_bottom) = (place.z - rod.height, place.z + rod.height)
+    near_top = 1.0 / (aside_squared + over_top * over_top).sqrt()
+    near_bottom = 1.0 / (aside_squared + over_bottom * over_bottom).sqrt()
+    density = rod.grains / (2.0 * rod.height)
+    sideways = density * (over_bottom * near_bottom - over_top * near_top) / aside_squared
+    x += dx * sideways
+    y += dy * sideways
+    z += density * (near_bottom - near_top)
+  }
+
+  vec3(x, y, z) * grain_pull
+}
+
+// The acceleration of a grain at this place. Beyond the lattice, the moon pulls as a point would.
+pub fn Field.at(self, place: Vec3) -> Vec3 {
+  x = (place.x + F64(extent)) / F64(spacing)
+  y = (place.y + F64(extent)) / F64(spacing)
+  z = place.z.abs() / F64(spacing)
+  is_inside = 0.0 <= x < F64(across - 1) and 0.0 <= y < F64(across - 1) and z < F64(layers - 1)
+  if not is_inside {
+    distance_squared = place.length_squared()
+    return place * (-grain_pull * @grains / (distance_squared * distance_squared.sqrt()))
+  }
+
+  corner = (y.to_int_clamped() * across + x.to_int_clamped()) * layers + z.to_int_clamped()
+  (east, south, up) = (x - x.floor(), y - y.floor(), z - z.floor())
+  pull = @blend(corner, east, up).mix(@blend(corner + across * layers, east, up), south)
+  vec3(pull.x, pull.y, if place.z < 0.0 { -pull.z } else { pull.z })
+}
+
+// Blends four nodes of one row.
+fn Field.blend(self, corner: Int, east: F64, up: F64) -> Vec3 {
+  western = @nodes[corner].mix(@nodes[corner + 1], up)
+  eastern = @nodes[corner + layers].mix(@nodes[corner + layers + 1], up)
+  western.mix(eastern, east)
+}
