@@ -1,0 +1,56 @@
+// The state of the surface: how weathered each pile's top is, and how well it grips.
+import shading
+import ./geometry { Vec2, vec2 }
+import ./grid { Cell, Heading }
+import ./slope { Grip }
+
+// Settled gravel holds to about 35 degrees, and gravel that has just moved to about 20. The gap is
+// what lets one slipping grain start a landslide.
+const settled_grip = 330.0
+const loose_grip = 115.0
+const settling_seconds = 0.7
+const weathering_seconds = 22.0
+
+// `freshness` and `looseness` run from 0 to 1. `flow` is the way that grains have lately left.
+pub data Patch { freshness: F64 = 0.0, looseness: F64 = 0.0, flow: Vec2 = vec2(0, 0) }
+
+pub type Ground { pub readonly patches: List<Patch> } where patches.size == grid.cell_count
+
+pub fn Ground.new() -> Ground { Ground { patches: List.filled(grid.cell_count, Patch {}) } }
+
+// Some cells are rougher than others, which frays a landslide's edges.
+pub fn Ground.grip(self, cell: Cell) -> Grip {
+  roughness = 0.8 + 0.4 * F64(shading.random(cell))
+  grip = settled_grip + (loose_grip - settled_grip) * @patches[cell].looseness
+  (grip * roughness).to_int_clamped(0, slope.sheer)
+}
+
+// A grain has left this pile. The dark crust is only a few grains deep.
+pub fn Ground.uncover(edit self, cell: Cell) {
+  edit patch = @patches[cell]
+  patch.freshness += (1.0 - patch.freshness) * 0.22
+  patch.looseness = 1.0
+}
+
+// A grain of this freshness has come to rest on this pile.
+pub fn Ground.cover(edit self, cell: Cell, freshness: F64) {
+  edit patch = @patches[cell]
+  patch.freshness += (freshness - patch.freshness) * 0.3
+  patch.looseness = 1.0
+}
+
+pub fn Ground.follow_slide(edit self, from: Cell, heading: Heading) {
+  @cover(grid.neighbor(from, heading), @patches[from].freshness)
+  @uncover(from)
+  @patches[from].flow += vec2(F64(heading.dx), F64(heading.dy))
+}
+
+// Loose gravel settles quickly, and sunlight slowly darkens what's fresh.
+pub fn Ground.age(edit self, cells: [Cell], seconds: F64) {
+  for cell in cells {
+    edit patch = @patches[cell]
+    patch.freshness *= 1.0 - seconds / weathering_seconds
+    patch.looseness = max(patch.looseness - seconds / settling_seconds, 0.0)
+    patch.flow *= 1.0 - 2.0 * seconds / settling_seconds
+  }
+}

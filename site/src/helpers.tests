@@ -1,0 +1,12 @@
+import ./moon { Moon }
+
+pub fn run(edit moon: Moon, seconds: Int) {
+  for _ in 0..seconds * 60 { moon.step() }
+}
+
+// How many grains would have to move to turn one set of piles into the other.
+pub fn moved(before: [Size], after: [Size]) -> Int {
+  var count = 0
+  for cell, pile in before { count += max(pile - after[cell], 0) }
+  count
+}
