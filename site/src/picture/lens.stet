@@ -1,0 +1,28 @@
+// What a shader needs to know to place things in the picture.
+import shading { Camera2d, Vec2, vec2 }
+import ../grid
+import ../moon { Moon }
+
+// `pixel` is a pixel's width in cells. `facing` and `center` are the moon's.
+pub data Lens { camera: Camera2d, pixel: F32, facing: Vec2, center: Vec2 }
+
+// `radius` is how many cells there are from the middle of the picture to its nearest edge.
+pub fn Lens.new(moon: Moon, width: Int, height: Int, radius: F64) -> Lens {
+  pixel = F32(2.0 * radius / F64(min(width, height)))
+  size = vec2(F32(width), F32(height)) * pixel
+  Lens {
+    camera: Camera2d { top_left: size / -2, size },
+    pixel,
+    facing: moon.spin.facing.to_f32(),
+    center: moon.mass.center.to_f32(),
+  }
+}
+
+pub fn Lens.to_sky(self, on_moon: Vec2) -> Vec2 { on_moon.rotate(@facing) }
+pub fn Lens.to_moon(self, in_sky: Vec2) -> Vec2 { in_sky.rotate(vec2(@facing.x, -@facing.y)) }
+
+// The place on the grid that's seen at this place in the sky.
+pub fn Lens.on_grid(self, in_sky: Vec2) -> Vec2 { @to_moon(in_sky) + @center }
+
+// Where to sample a texture that has a pixel for each cell.
+pub fn Lens.map_uv(self, in_sky: Vec2) -> Vec2 { (@on_grid(in_sky) + 0.5) / F32(grid.width) }

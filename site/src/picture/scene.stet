@@ -1,0 +1,17 @@
+// Draws a frame, from far to near.
+import browser
+import graphics { Frame }
+import shading { black }
+import ../world { World }
+import ./lens { Lens }
+import ./relief { Relief }
+
+pub fn draw(world: World, canvas: HTMLCanvasElement) {
+  var frame = Frame(canvas)
+  lens = Lens(world.moon, frame.width, frame.height, world.view_radius)
+  relief = Relief(edit frame, world.moon, lens)
+  frame.render_to_screen(black, (edit pass) => {
+    pass.camera = lens.camera
+    relief.draw_soil(edit pass, lens, F32(world.moon.mass.reach))
+  })
+}
