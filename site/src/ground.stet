@@ -4,10 +4,10 @@ import ./geometry { Vec2, vec2 }
 import ./grid { Cell, Heading }
 import ./slope { Grip }
 
-// Settled gravel holds to about 35 degrees, and gravel that has just moved to about 20. The gap is
+// Settled gravel holds to about 29 degrees, and gravel that has just moved to about 16. The gap is
 // what lets one slipping grain start a landslide.
-const settled_grip = 330.0
-const loose_grip = 115.0
+const settled_grip = 235.0
+const loose_grip = 75.0
 const settling_seconds = 0.7
 const weathering_seconds = 22.0
 

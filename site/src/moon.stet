@@ -1,17 +1,21 @@
 // The moon as a whole: its shape decides its gravity, gravity and spin decide which grains slide,
 // and the slides change its shape.
 import ./dice { Dice }
+import ./flight
 import ./geometry { Vec2, Vec3, vec2 }
 import ./gravity { Field }
 import ./grid { Cell }
 import ./ground { Ground }
 import ./mass { Mass }
-import ./rubble { Rubble }
+import ./rubble { Grain, Rubble }
 import ./shapes { Shape }
 import ./slope { Forces }
 import ./spin { Spin }
 
 pub const step_seconds = 1.0 / 60.0
+
+// A browser can move about this many flying grains in each frame.
+const crowded_sky = 20_000
 
 pub type Moon {
   pub readonly rubble: Rubble,
@@ -43,6 +47,8 @@ pub fn Moon.step(edit self) {
     @try_slide(@mass.cells[@dice.below(@mass.cells.size)])
   }
 
+  @fly()
+  @thin_the_sky()
   @mass = Mass.of(@rubble.piles, @mass.center)
   @field.refresh_row(@rubble.piles, @mass)
   @ground.age(@mass.cells, step_seconds)
@@ -76,8 +82,64 @@ fn Moon.try_slide(edit self, cell: Cell) {
   @ground.follow_slide(cell, heading)
 
   // Like a skater's arms, a grain that moves outward slows the spin.
-  (from, to) = (@place_of(cell), @place_of(grid.neighbor(cell, heading)))
+  next = grid.neighbor(cell, heading)
+  (from, to) = (@place_of(cell), @place_of(next))
   @add_angular_momentum(@spin.rate * (from.length_squared() - to.length_squared()))
+
+  if @is_over_the_brink(next) {
+    onward = @spin.to_sky(to - from) + @dice.in_disc() * 1.1
+    @throw(next, Vec3.of(onward, @dice.between(-0.5, 0.5)))
+  }
+}
+
+// Whether the grain that has just slid here is shed. It is if it has left the rim where spin beats
+// gravity, or has come to the edge of the gravity field.
+fn Moon.is_over_the_brink(self, cell: Cell) -> Bool {
+  place = @place_of(cell)
+  place.length() > F64(gravity.extent - 2) or (@rubble.piles[cell] == 1 and @lift_at(place) > 0.0)
+}
+
+// By how much spin beats gravity, at a place on the plane of the equator.
+pub fn Moon.lift_at(self, place: Vec2) -> F64 {
+  (@field.at(Vec3.of(place, 0.0)).xy() + @spin.fling(place)).dot(place.normalize_or_zero())
+}
+
+// Throws a pile's top grain into flight. It keeps the speed of the turning ground, and gains
+// `kick`.
+pub fn Moon.throw(edit self, cell: Cell, kick: Vec3) {
+  top = @top_of(cell)
+  at = @spin.to_sky(top.xy() + @dice.in_disc() * 0.5)
+  velocity = Vec3.of(@spin.ground_velocity(at), 0.0) + kick
+  @rubble.launch(cell, Grain { at: Vec3.of(at, top.z), velocity, look: @dice.roll() })
+  @ground.uncover(cell)
+}
+
+fn Moon.fly(edit self) {
+  @rubble.steer((edit grain) => flight.fall(edit grain, @field, @spin, step_seconds))
+  for index in reverse 0..@rubble.flying.size {
+    if flight.pile_hit(@rubble.flying[index], @rubble.piles, @mass, @spin) is some(cell) {
+      @land(index, cell)
+    } else if flight.is_beyond(@rubble.flying[index], flight.escape_distance) {
+      @rubble.lose(index)
+    }
+  }
+}
+
+// A grain that lands drags the ground along with it.
+fn Moon.land(edit self, index: Size, cell: Cell) {
+  at = @rubble.flying[index].at.xy()
+  skid = @rubble.flying[index].velocity.xy() - @spin.ground_velocity(at)
+  @add_angular_momentum(at.cross(skid))
+  @rubble.land(index, cell)
+  @ground.cover(cell, 1.0)
+}
+
+// While the sky is crowded, some grains that are well clear of the moon escape early.
+fn Moon.thin_the_sky(edit self) {
+  for _ in crowded_sky..@rubble.flying.size {
+    index = @dice.below(@rubble.flying.size)
+    if flight.is_beyond(@rubble.flying[index], @mass.reach + 20.0) { @rubble.lose(index) }
+  }
 }
 
 // A moon of a few grains has almost no inertia, and each one that moved would send it reeling.

@@ -15,3 +15,47 @@ test "a fast spin slides grains outward, which slows it and keeps its angular mo
   expect moon.mass.inertia > before * 1.02
   expect (moon.spin.rate * moon.mass.inertia / (0.6 * before) - 1.0).abs() < 0.002
 }
+
+test "a spin just over the limit sheds gravel from the tips alone" {
+  var moon = Moon(:peanut, 0.48)
+  while moon.rubble.flying.size < 50 { moon.step() }
+  expect moon.rubble.flying.all(grain => moon.spin.to_moon(grain.at.xy()).x.abs() > 30.0)
+}
+
+test "a fast spin sheds a lot of gravel, and some of it escapes" {
+  var moon = Moon(:peanut, 0.6)
+  before = moon.rubble.census()
+  run(edit moon, 12)
+  after = moon.rubble.census()
+  expect after.on_moon < before.on_moon - 1000
+  expect after.escaped > before.escaped
+}
+
+test "a slow spin sheds nothing" (shape: Shape) {
+  var moon = Moon(shape, 0.3)
+  run(edit moon, 2)
+  expect moon.rubble.flying.is_empty()
+}
+
+test "a grain that's tossed gently falls back, and one that's hurled escapes" {
+  var moon = Moon(:ball, 0.0)
+  before = moon.rubble.census()
+  moon.throw(0, geometry.vec3(0, 0, 8))
+  moon.throw(0, geometry.vec3(0, 0, 80))
+  expect moon.rubble.flying.size == 2
+  run(edit moon, 3)
+  expect moon.rubble.census().on_moon == before.on_moon - 1
+  expect moon.rubble.escaped == before.escaped + 1
+}
+
+test "a crowded sky is thinned, but not near the moon" {
+  var moon = Moon(:ball, 0.0)
+  for k in 0..25_000 {
+    at = geometry.vec3(if k % 5 == 0 { 40 } else { 100 }, 0, 0)
+    moon.rubble.recall(Grain { at, velocity: Vec3.zero() })
+  }
+
+  for _ in 0..20 { moon.step() }
+  expect moon.rubble.flying.size == crowded_sky
+  expect moon.rubble.flying.count(grain => grain.at.x < 50.0) == 5000
+}

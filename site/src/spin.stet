@@ -22,3 +22,6 @@ pub fn Spin.to_moon(self, in_sky: Vec2) -> Vec2 { in_sky.rotate(vec2(@facing.x, 
 
 // The outward acceleration that's felt by a grain which turns with the moon.
 pub fn Spin.fling(self, place: Vec2) -> Vec2 { place * (@rate * @rate) }
+
+// How fast the ground moves past this place in the sky.
+pub fn Spin.ground_velocity(self, place: Vec2) -> Vec2 { vec2(-place.y, place.x) * @rate }

@@ -1,0 +1,30 @@
+// Grains in flight, which fall through the moon's gravity until they land or escape.
+import ./geometry { Vec3, vec3 }
+import ./gravity { Field }
+import ./grid { Cell }
+import ./mass { Mass }
+import ./rubble { Grain }
+import ./spin { Spin }
+
+// A grain that gets this far from the moon has escaped.
+pub const escape_distance = 170.0
+
+// Sunlight presses on loose gravel, and blows it out into a tail.
+const sun_push = vec3(0.3, 0.175, 0.0)
+
+pub fn fall(edit grain: Grain, field: Field, turning: Spin, seconds: F64) {
+  pull = field.at(Vec3.of(turning.to_moon(grain.at.xy()), grain.at.z))
+  grain.velocity += (Vec3.of(turning.to_sky(pull.xy()), pull.z) + sun_push) * seconds
+  grain.at += grain.velocity * seconds
+}
+
+// The cell whose pile this grain has run into, on either side of the equator.
+pub fn pile_hit(grain: Grain, piles: [Size], heap: Mass, turning: Spin) -> Cell? {
+  if grain.at.xy().length_squared() > (heap.reach + 1.0).powi(2) { return none }
+  cell = grid.nearest(turning.to_moon(grain.at.xy()) + heap.center)
+  if grain.at.z.abs() < mass.height(piles[cell]) { cell } else { none }
+}
+
+pub fn is_beyond(grain: Grain, distance: F64) -> Bool {
+  grain.at.length_squared() > distance * distance
+}

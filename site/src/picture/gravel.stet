@@ -1,0 +1,92 @@
+// Draws the grains in flight, and the haze of sunlit dust around them.
+import gpu
+import graphics { Frame, RenderPass, Texture }
+import shading { Quad, Rgb, Vec2, Vec3, rgb, saturate, sin, smoothstep, transparent }
+import ../flight
+import ../moon { Moon }
+import ./lens { Lens }
+import ./light
+import ./relief { Relief }
+
+// A flying grain, as the GPU sees it.
+data Speck { at: Vec3, velocity: Vec2, look: F32 }
+
+pub type Gravel { specks: gpu.Buffer<Speck>, haze: Texture }
+
+// The haze is so soft that a small texture is enough, whatever the window's size.
+const haze_pixels = 256
+const haze_radius = 4.5
+
+pub fn Gravel.new(edit frame: Frame, moon: Moon, lens: Lens) -> Gravel {
+  specks = gpu.Buffer.of(moon.rubble.flying.map(grain => {
+    Speck { at: grain.at.to_f32(), velocity: grain.velocity.xy().to_f32(), look: F32(grain.look) }
+  }))
+
+  haze = frame.render_to_texture(haze_pixels, haze_pixels, transparent, (edit pass) => {
+    pass.camera = lens.camera
+    pass.draw_quads(
+      specks,
+      :add,
+      speck => Quad.square(speck.at.xy(), haze_radius),
+      (pixel, speck) => {
+        nearness = saturate(1 - (pixel.uv * 2 - 1).length_squared())
+        speck.dust_color().with_alpha(nearness * nearness * 0.006 * speck.presence())
+      },
+    )
+  })
+
+  Gravel { specks, haze }
+}
+
+// A grain fades as it nears escape, so that none is seen to vanish.
+fn Speck.presence(self) -> F32 {
+  smoothstep(F32(flight.escape_distance), F32(flight.escape_distance * 0.7), @at.length())
+}
+
+// Dust is golden near the moon, and blue where it has spread.
+fn Speck.dust_color(self) -> Rgb {
+  rgb(1.2, 0.62, 0.26).mix(rgb(0.25, 0.55, 1.4), smoothstep(42, 85, @at.length()))
+}
+
+pub fn Gravel.draw_haze(self, edit pass: RenderPass) {
+  haze = @haze
+  pass.fill_with_alpha(
+    :add,
+    pixel => (light.expose(haze.sample(pixel.uv).rgb() * 2) * 0.5).opaque(),
+  )
+}
+
+pub fn Gravel.draw_grains(self, edit pass: RenderPass, lens: Lens, relief: Relief) {
+  form = relief.form
+  pass.draw_quads(
+    @specks,
+    :alpha,
+    speck => speck.streak(lens),
+    (pixel, speck) => {
+      is_behind_moon = speck.at.z < 0 and form.sample(lens.map_uv(pixel.position_2d())).b > 0.5
+      if is_behind_moon { return none }
+
+      // A grain tumbles as it goes, and so it glints.
+      glint = 0.75 + 0.35 * sin((speck.at.x + speck.at.y) * 0.6 + speck.look * 900)
+      sunlit = light.sunlight * (0.5 * glint * speck.sunshine(form, lens))
+      cover = smoothstep(1, 0.25, (pixel.uv * 2 - 1).length()) * (0.35 + 0.65 * speck.look)
+      light.expose(sunlit + rgb(0.08, 0.15, 0.3)).with_alpha(cover * speck.presence())
+    },
+  )
+}
+
+// Most grains are fine, and a few are coarse.
+fn Speck.streak(self, lens: Lens) -> Quad {
+  radius = lens.pixel * 0.8 + 0.03 + @look.powi(24) * 0.26
+  Quad.stroke(@at.xy() - @velocity * 0.012, @at.xy(), radius)
+}
+
+fn Speck.sunshine(self, form: Texture, lens: Lens) -> F32 {
+  var clearance: F32 = 9
+  for k in 1..8 {
+    place = @at + light.sun * (F32(k) * 7)
+    clearance = min(clearance, place.z.abs() - form.sample(lens.map_uv(place.xy())).r)
+  }
+
+  smoothstep(-2, 0, clearance)
+}
