@@ -2,11 +2,12 @@ import test_tabs { BrowserTab, TestColor, css, open_blank_tab, open_tab, wait }
 
 with test_tabs
 
-// In this window the moon's center is at (400, 310), and at first a cell is five pixels wide.
+// In this window a cell starts five pixels wide. Tests give places in pixels from the moon's
+// center.
 fn open_moon() -> BrowserTab {
   tab = open_blank_tab()
   tab.add_gpu()
-  tab.resize(800, 620)
+  tab.resize(1000, 560)
   tab.set_frame_rate(15)
   tab.visit("/")
   watch(tab, 100ms)
@@ -21,17 +22,37 @@ fn watch(tab: BrowserTab, time: Duration) {
   wait(140ms)
 }
 
+// A square of 25 pixels, three apart, around a point. The ground is too speckled to judge by one.
+fn patch(tab: BrowserTab, x: Int, y: Int) -> List<TestColor> {
+  List.filled_by(
+    25,
+    k => tab.color_at(css("canvas"), F64(500 + x + k % 5 * 3 - 6), F64(280 + y + k / 5 * 3 - 6)),
+  )
+}
+
 fn color(tab: BrowserTab, x: Int, y: Int) -> TestColor {
-  tab.color_at(css("canvas"), F64(x), F64(y))
+  pixels = patch(tab, x, y)
+  TestColor {
+    r: pixels.sum(pixel => pixel.r) / pixels.size,
+    g: pixels.sum(pixel => pixel.g) / pixels.size,
+    b: pixels.sum(pixel => pixel.b) / pixels.size,
+  }
 }
 
 test "the moon is a rusty oval, lit from the left" {
   set_time_limit(3m)
   tab = open_moon()
-  (day, night) = (color(tab, 270, 290), color(tab, 530, 360))
+  (day, night) = (color(tab, -50, -5), color(tab, 110, 60))
   expect day.r > 80 and day.r > day.b + 20
-  expect night.r < 60
-  expect color(tab, 400, 150).r < 50
+  expect night.r < 60 and night.b > night.r
+  expect color(tab, 0, -160).r < 50
+}
+
+test "a boulder catches the sun, and casts a shadow away from it" {
+  set_time_limit(3m)
+  tab = open_moon()
+  expect color(tab, 60, -6).r > 100
+  expect color(tab, 82, 9).r < 40
 }
 
 test "the moon is drawn again after the GPU is lost" {
@@ -39,7 +60,7 @@ test "the moon is drawn again after the GPU is lost" {
   tab = open_moon()
   tab.lose_gpu(missing_for: 1s)
   watch(tab, 3s)
-  expect color(tab, 360, 290).r > 80
+  expect color(tab, -60, -30).r > 80
 }
 
 test "a browser without WebGPU is told so" {

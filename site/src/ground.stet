@@ -25,10 +25,11 @@ pub fn Ground.grip(self, cell: Cell) -> Grip {
   (grip * roughness).to_int_clamped(0, slope.sheer)
 }
 
-// A grain has left this pile. The dark crust is only a few grains deep.
+// A grain has left this pile. The first few take off the dark crust, and later ones brighten it
+// less and less, so that a landslide's busiest channels stand out.
 pub fn Ground.uncover(edit self, cell: Cell) {
   edit patch = @patches[cell]
-  patch.freshness += (1.0 - patch.freshness) * 0.22
+  patch.freshness += (1.0 - patch.freshness).powi(2) * 0.2
   patch.looseness = 1.0
 }
 

@@ -1,6 +1,6 @@
 test "a slide uncovers fresh gravel, which darkens again" {
   var ground = Ground()
-  for _ in 0..8 { ground.follow_slide(0, :east) }
+  for _ in 0..20 { ground.follow_slide(0, :east) }
   expect ground.patches[0].freshness > 0.8
   expect 0.0 < ground.patches[1].freshness < ground.patches[0].freshness
   expect ground.patches[2].freshness == 0.0

@@ -61,7 +61,7 @@ fn old_craters(seed: u16) -> List<Crater> {
 // A bowl with a raised rim.
 fn Crater.height_at(self, place: Vec2) -> F64 {
   out = (place - @center).length() / @radius
-  @radius * (min(out * out - 1.0, 0.0) * 0.26 + (-12.0 * (out - 1.0).powi(2)).exp() * 0.07)
+  @radius * (min(out * out - 1.0, 0.0) * 0.36 + (-12.0 * (out - 1.0).powi(2)).exp() * 0.1)
 }
 
 // Smooth noise from -1 to 1.

@@ -1,20 +1,21 @@
 // What a shader needs to know to place things in the picture.
 import shading { Camera2d, Vec2, vec2 }
 import ../grid
-import ../moon { Moon }
+import ../world { World }
 
-// `pixel` is a pixel's width in cells. `facing` and `center` are the moon's.
-pub data Lens { camera: Camera2d, pixel: F32, facing: Vec2, center: Vec2 }
+// `pixel` is a pixel's width in cells. `facing` and `center` are the moon's. `time` starts over
+// each hour, so that an F32 keeps it exact enough.
+pub data Lens { camera: Camera2d, pixel: F32, facing: Vec2, center: Vec2, time: F32 }
 
-// `radius` is how many cells there are from the middle of the picture to its nearest edge.
-pub fn Lens.new(moon: Moon, width: Int, height: Int, radius: F64) -> Lens {
-  pixel = F32(2.0 * radius / F64(min(width, height)))
+pub fn Lens.new(world: World, width: Int, height: Int) -> Lens {
+  pixel = F32(2.0 * world.view_radius / F64(min(width, height)))
   size = vec2(F32(width), F32(height)) * pixel
   Lens {
     camera: Camera2d { top_left: size / -2, size },
     pixel,
-    facing: moon.spin.facing.to_f32(),
-    center: moon.mass.center.to_f32(),
+    facing: world.moon.spin.facing.to_f32(),
+    center: world.moon.mass.center.to_f32(),
+    time: F32(world.time % 3600.0),
   }
 }
 

@@ -2,16 +2,18 @@
 // shine of a planet at the lower right.
 import shading { Rgb, Vec3, exp, rgb, saturate, vec3 }
 
-pub const sun = vec3(-0.72, -0.42, 0.55)
-pub const sunlight = rgb(3.3, 2.85, 2.3)
+pub const sun = vec3(-0.76, -0.44, 0.48)
+pub const sunlight = rgb(3.8, 3.25, 2.6)
 
 const planet = vec3(0.78, 0.58, 0.22)
 const planetshine = rgb(0.14, 0.36, 0.8)
-const starlight = rgb(0.07, 0.085, 0.14)
+const starlight = rgb(0.035, 0.045, 0.085)
 
 // The light that falls on a surface. `sunny` is 0 in shadow and 1 out of it.
 pub fn on_surface(normal: Vec3, sunny: F32) -> Rgb {
-  sunlight * (saturate(normal.dot(sun)) * sunny)
+  // Rough ground shades itself, so it dims faster than a smooth ball as the sun gets low.
+  facing_sun = saturate(normal.dot(sun))
+  sunlight * (facing_sun * facing_sun.sqrt() * sunny)
     + planetshine * saturate(normal.dot(planet))
     + starlight
 }

@@ -105,9 +105,9 @@ pub fn normal_of(shade: Rgba) -> Vec3 {
 
 // Weathered rock is dark and rusty, and fresh rock is pale. `tint` picks among the kinds of each.
 pub fn rock_color(freshness: F32, tint: F32) -> Rgb {
-  weathered = rgb(0.125, 0.066, 0.042).mix(rgb(0.1, 0.082, 0.078), tint)
+  weathered = rgb(0.15, 0.074, 0.042).mix(rgb(0.105, 0.084, 0.078), tint)
   fresh = rgb(0.6, 0.58, 0.55).mix(rgb(0.46, 0.6, 0.78), tint)
-  weathered.mix(fresh, freshness * freshness)
+  weathered.mix(fresh, smoothstep(0, 1, freshness) * saturate(freshness).sqrt())
 }
 
 pub fn Relief.draw_soil(self, edit pass: RenderPass, lens: Lens, reach: F32) {
