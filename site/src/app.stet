@@ -3,7 +3,7 @@ import browser
 import gpu
 import graphics
 import ./moon { step_seconds }
-import ./picture/scene
+import ./picture/scene { Scene }
 import ./world { World }
 
 var screen: HTMLCanvasElement? = none
@@ -26,12 +26,15 @@ task find_gpu {
 task play {
   run while @screen is some(canvas)
 
-  var world = World(:potato, 1)
+  var world = World(:potato, 1), scene = Scene()
   var last_frame = await Window.next_frame(), unspent = step_seconds / 4.0
   loop {
     now = await Window.next_frame()
     elapsed = (now - replace(edit last_frame, now)) / 1000.0
-    if @has_gpu != true { continue }
+    if @has_gpu != true {
+      scene = Scene()
+      continue
+    }
 
     // Steps are all the same length. A hidden tab gets no frames, so the gap is limited.
     unspent = min(unspent + elapsed, 4.25 * step_seconds)

@@ -55,12 +55,24 @@ test "a boulder catches the sun, and casts a shadow away from it" {
   expect color(tab, 82, 9).r < 40
 }
 
+test "the sun's glare and the blue planet are in opposite corners" {
+  set_time_limit(3m)
+  tab = open_moon()
+  (glare, planet) = (color(tab, -485, -265), color(tab, 362, 148))
+  expect glare.r > 50 and glare.r > glare.b
+  expect planet.b > 100 and planet.b > planet.r + 40
+}
+
 test "the moon is drawn again after the GPU is lost" {
   set_time_limit(3m)
   tab = open_moon()
   tab.lose_gpu(missing_for: 1s)
-  watch(tab, 3s)
+
+  // The backdrop is painted only once, so every frame of this wait has to be drawn.
+  tab.set_frame_rate(2)
+  wait(3s)
   expect color(tab, -60, -30).r > 80
+  expect color(tab, 362, 148).b > 100
 }
 
 test "a browser without WebGPU is told so" {

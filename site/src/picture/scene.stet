@@ -1,23 +1,41 @@
 // Draws a frame, from far to near.
 import browser
-import graphics { Frame }
+import graphics { Frame, Texture }
 import shading { black }
 import ../world { World }
 import ./gravel { Gravel }
 import ./lens { Lens }
 import ./relief { Relief }
+import ./sky
 import ./stones
 
-pub fn draw(world: World, canvas: HTMLCanvasElement) {
+// A Scene keeps a texture, so it has to be made again if the GPU is lost.
+pub type Scene { backdrop: Texture? = none }
+
+pub fn Scene.new() -> Scene { Scene {} }
+
+pub fn Scene.draw(edit self, world: World, canvas: HTMLCanvasElement) {
   var frame = Frame(canvas)
+  backdrop = @backdrop_for(frame)
   lens = Lens(world, frame.width, frame.height)
   relief = Relief(edit frame, world.moon, lens)
   gravel = Gravel(edit frame, world.moon, lens)
   frame.render_to_screen(black, (edit pass) => {
     pass.camera = lens.camera
+    pass.fill(pixel => backdrop.sample(pixel.uv).rgb())
     gravel.draw_haze(edit pass)
     relief.draw_soil(edit pass, lens, F32(world.moon.mass.reach))
     stones.draw(edit pass, relief, lens)
     gravel.draw_grains(edit pass, lens, relief)
   })
+}
+
+fn Scene.backdrop_for(edit self, frame: Frame) -> Texture {
+  if @backdrop is some(kept) and (kept.width, kept.height) == (frame.width, frame.height) {
+    return kept
+  }
+
+  painted = sky.paint(frame.width, frame.height)
+  @backdrop = painted
+  painted
 }
