@@ -4,10 +4,13 @@ import gpu
 import graphics
 import ./moon { step_seconds }
 import ./picture/scene { Scene }
+import ./reading { Reading }
+import ./readout { Readout }
 import ./world { World }
 
 var screen: HTMLCanvasElement? = none
 var has_gpu: Bool? = none
+var latest: Reading? = none
 
 // A browser may take its GPU away, as after a long sleep, and then have none for a while.
 task find_gpu {
@@ -45,16 +48,24 @@ task play {
 
     graphics.resize_to_display(canvas)
     scene.draw(world, canvas)
+    @latest = Reading.of(world.moon)
   }
 }
 
 view Page() {
-  <main>
+  <main class="dark">
     <canvas
       role="img"
       aria-label="A small moon of loose rubble, spinning in space."
       on.mount={@screen = element}
     ></canvas>
-    if @has_gpu == false { <p>"This page needs a browser with WebGPU."</p> }
+    <header class="title">
+      <h1>"Spinning a Rubble Moon"</h1>
+      <p>"Its own shape and spin decide which way is down."</p>
+    </header>
+    if @latest is some(latest) { <Readout reading={latest}/> }
+    if @has_gpu == false {
+      <p class="no-gpu">"This page needs a browser with WebGPU."</p>
+    }
   </main>
 }

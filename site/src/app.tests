@@ -1,4 +1,5 @@
 import test_tabs { BrowserTab, TestColor, css, open_blank_tab, open_tab, wait }
+import ./shapes
 
 with test_tabs
 
@@ -37,6 +38,23 @@ fn color(tab: BrowserTab, x: Int, y: Int) -> TestColor {
     g: pixels.sum(pixel => pixel.g) / pixels.size,
     b: pixels.sum(pixel => pixel.b) / pixels.size,
   }
+}
+
+fn grains(tab: BrowserTab, kind: Str) -> Int {
+  tab.texts(css(".{kind} dd"))[0].replace(",", "").to_int() else panic("a count isn't a number")
+}
+
+test "the readout gives the day, and says where every grain is" {
+  set_time_limit(3m)
+  tab = open_moon()
+  expect tab.texts(css(".mood")) == ["Landslides"]
+  expect tab.texts(css(".readout dt"))
+    == ["One day", "On the moon", "In flight", "Escaped", "All grains"]
+  expect tab.texts(css(".day dd")) == ["3 h 30 min"]
+
+  heaped = shapes.Shape.potato.heap(1).piles.sum()
+  expect (grains(tab, "on-moon"), grains(tab, "in-flight")) == (heaped, 0)
+  expect (grains(tab, "escaped"), grains(tab, "total")) == (300_000 - heaped, 300_000)
 }
 
 test "the moon is a rusty oval, lit from the left" {

@@ -17,11 +17,14 @@ pub const step_seconds = 1.0 / 60.0
 // A browser can move about this many flying grains in each frame.
 const crowded_sky = 20_000
 
+// `lately_slid` and `lately_shed` count grains, and forget them over about half a second.
 pub type Moon {
   pub readonly rubble: Rubble,
   pub readonly mass: Mass,
   pub readonly field: Field,
   pub readonly ground: Ground,
+  pub readonly lately_slid: F64 = 0.0,
+  pub readonly lately_shed: F64 = 0.0,
   pub spin: Spin,
   dice: Dice,
 }
@@ -41,6 +44,8 @@ pub fn Moon.new(shape: Shape, rate: F64, seed: u16 = 1) -> Moon {
 
 pub fn Moon.step(edit self) {
   @spin.turn(step_seconds)
+  @lately_slid *= 1.0 - 2.0 * step_seconds
+  @lately_shed *= 1.0 - 2.0 * step_seconds
 
   // Piles are tried in a random order, so that landslides favor no direction.
   for _ in 0..@mass.cells.size.ceil_div(2) {
@@ -80,6 +85,7 @@ fn whole(acceleration: Vec3) -> slope.Vector {
 fn Moon.try_slide(edit self, cell: Cell) {
   heading = @rubble.slide(cell, @forces_on(cell), @ground.grip(cell)) else return
   @ground.follow_slide(cell, heading)
+  @lately_slid += 1.0
 
   // Like a skater's arms, a grain that moves outward slows the spin.
   next = grid.neighbor(cell, heading)
@@ -89,6 +95,7 @@ fn Moon.try_slide(edit self, cell: Cell) {
   if @is_over_the_brink(next) {
     onward = @spin.to_sky(to - from) + @dice.in_disc() * 1.1
     @throw(next, Vec3.of(onward, @dice.between(-0.5, 0.5)))
+    @lately_shed += 1.0
   }
 }
 

@@ -1,0 +1,36 @@
+.readout {
+  position: fixed;
+  top: 1.5rem;
+  right: 1.5rem;
+  width: 12.5rem;
+  font-size: 0.85rem;
+  font-variant-numeric: tabular-nums;
+  text-shadow: 0 0 6px black;
+  pointer-events: none;
+}
+
+p, dl, dd { margin: 0; }
+dl { display: block; }
+dl > div { display: flex; justify-content: space-between; align-items: baseline; }
+dt { color: var(--tone, var(--muted-foreground)); font-size: inherit; }
+
+.day dd { font-size: 1.25rem; }
+
+.mood { color: var(--muted-foreground); font-size: 0.75rem; letter-spacing: 0.12em; text-transform: uppercase; }
+.sliding { color: white; }
+.shedding { color: var(--gold); }
+
+.on-moon { --tone: #d99a6c; }
+.in-flight { --tone: #fff1d0; }
+.escaped { --tone: #7ea6ea; }
+
+.shares { display: flex; height: 4px; margin: 0.5rem 0; border-radius: 2px; overflow: hidden; }
+.shares span { background: var(--tone); }
+.total { margin-top: 0.3rem; padding-top: 0.3rem; border-top: 1px solid #fff3; }
+
+@media (max-width: 640px) {
+  .readout { top: 3.2rem; right: 1rem; left: 1rem; width: auto; }
+  .census { display: flex; justify-content: space-between; }
+  .census > div { display: block; }
+  .total { margin: 0; padding: 0; border: 0; }
+}
