@@ -1,7 +1,8 @@
-// The page: it steps the world 60 times a second, and draws it on each frame.
+// The page: it passes orders to the world, steps it 60 times a second, and draws it on each frame.
 import browser
 import gpu
 import graphics
+import ./controls { Toolbar }
 import ./moon { step_seconds }
 import ./picture/scene { Scene }
 import ./reading { Reading }
@@ -39,6 +40,8 @@ task play {
       continue
     }
 
+    for order in controls.take_orders() { world.obey(order) }
+
     // Steps are all the same length. A hidden tab gets no frames, so the gap is limited.
     unspent = min(unspent + elapsed, 4.25 * step_seconds)
     while unspent >= step_seconds {
@@ -53,17 +56,24 @@ task play {
 }
 
 view Page() {
-  <main class="dark">
+  <main class="dark" on.keydown={controls.hear_key(event)}>
     <canvas
       role="img"
-      aria-label="A small moon of loose rubble, spinning in space."
+      aria-label="A small moon of loose rubble, spinning in space. Drag around it to change its spin."
       on.mount={@screen = element}
+      on.pointerdown={controls.press(event)}
+      on.pointermove={controls.move(event)}
+      on.pointerup={controls.release(event)}
+      on.pointercancel={controls.release(event)}
     ></canvas>
     <header class="title">
       <h1>"Spinning a Rubble Moon"</h1>
       <p>"Its own shape and spin decide which way is down."</p>
     </header>
-    if @latest is some(latest) { <Readout reading={latest}/> }
+    if @latest is some(latest) {
+      <Readout reading={latest}/>
+      <Toolbar rate={latest.rate}/>
+    }
     if @has_gpu == false {
       <p class="no-gpu">"This page needs a browser with WebGPU."</p>
     }

@@ -60,8 +60,8 @@ test "the readout gives the day, and says where every grain is" {
 test "the moon is a rusty oval, lit from the left" {
   set_time_limit(3m)
   tab = open_moon()
-  (day, night) = (color(tab, -50, -5), color(tab, 110, 60))
-  expect day.r > 80 and day.r > day.b + 20
+  (lit, night) = (color(tab, -50, -5), color(tab, 110, 60))
+  expect lit.r > 80 and lit.r > lit.b + 20
   expect night.r < 60 and night.b > night.r
   expect color(tab, 0, -160).r < 50
 }
@@ -79,6 +79,43 @@ test "the sun's glare and the blue planet are in opposite corners" {
   (glare, planet) = (color(tab, -485, -265), color(tab, 362, 148))
   expect glare.r > 50 and glare.r > glare.b
   expect planet.b > 100 and planet.b > planet.r + 40
+}
+
+fn point(tab: BrowserTab, x: Int, y: Int) {
+  tab.point_at(css("canvas"), F64(500 + x), F64(280 + y))
+}
+
+fn day(tab: BrowserTab) -> Text { tab.texts(css(".day dd"))[0] }
+
+test "the slider, a drag around the moon and the arrow keys all change its day" {
+  set_time_limit(3m)
+  tab = open_moon()
+  tab.type("Spin", "0")
+  watch(tab, 4s)
+  expect day(tab) == "endless"
+
+  // A quarter of a circle gives 0.05 radians a second.
+  point(tab, 0, -250)
+  tab.pointer_down()
+  point(tab, 250, 0)
+  tab.pointer_up()
+  watch(tab, 0s)
+  expect day(tab).starts_with("34 h") and tab.value("Spin") == "0.05"
+
+  tab.press("left")
+  watch(tab, 0s)
+  expect tab.value("Spin") == "0.03"
+}
+
+test "a new moon has the shape that's chosen" {
+  set_time_limit(3m)
+  tab = open_moon()
+  expect color(tab, -180, -25).r > 100
+  tab.click("New moon")
+  tab.click("Ball")
+  watch(tab, 0s)
+  expect color(tab, -180, -25).r < 50
+  expect color(tab, -70, -70).r > 100
 }
 
 test "the moon is drawn again after the GPU is lost" {

@@ -6,11 +6,12 @@ import ./grid
 import ./rubble { Rubble }
 import ./slope { grains_per_cell }
 
-pub table Shape | label: Str {
-  potato        | "Potato"
-  peanut        | "Peanut"
-  ball          | "Ball"
-  clover        | "Clover"
+// Each starts with a spin that it can barely stand.
+pub table Shape | label: Str | spin: F64 {
+  potato        | "Potato"   | 0.5
+  peanut        | "Peanut"   | 0.38
+  ball          | "Ball"     | 0.52
+  clover        | "Clover"   | 0.42
 }
 
 // An ellipsoid whose center is on the plane of the equator.

@@ -1,17 +1,52 @@
 // The moon, and all that happens to it.
-import ./moon { Moon }
+import ./geometry { Vec2 }
+import ./hand { Hand }
+import ./moon { Moon, step_seconds }
 import ./shapes { Shape }
+
+// What a person asks for. A place is measured from the window's middle, and its nearest edge is 1
+// away.
+pub type Order =
+  | press(at: Vec2)
+  | move(to: Vec2)
+  | release
+  | set_spin(rate: F64)
+  | nudge_spin(change: F64)
+  | start_over(Shape, seed: u16)
+
+const close_view = 56.0
+const wide_view = 88.0
 
 // `view_radius` is how many cells there are from the middle of the window to its nearest edge.
 pub type World {
   pub readonly moon: Moon,
-  pub readonly view_radius: F64 = 56.0,
+  pub readonly hand: Hand? = none,
+  pub readonly view_radius: F64 = close_view,
   pub readonly time: F64 = 0.0,
 }
 
-pub fn World.new(shape: Shape, seed: u16) -> World { World { moon: Moon(shape, 0.5, seed) } }
+pub fn World.new(shape: Shape, seed: u16) -> World { World { moon: Moon(shape, shape.spin, seed) } }
+
+pub fn World.obey(edit self, order: Order) {
+  match order {
+    :press(at) => @hand = Hand.press(at * @view_radius)
+    :move(to) => if edit @hand is some(held) { held.move(edit @moon, to * @view_radius) }
+    :release => @hand = none
+    :set_spin(rate) => @moon.spin.set_rate(rate)
+    :nudge_spin(change) => @moon.spin.set_rate(@moon.spin.rate + change)
+    :start_over(shape, seed) => self = World(shape, seed)
+  }
+}
 
 pub fn World.step(edit self) {
-  @time += moon.step_seconds
+  @time += step_seconds
   @moon.step()
+  if @hand is none { @frame_the_view() }
+}
+
+// The view draws back to take in flying gravel, or a moon that has grown long.
+fn World.frame_the_view(edit self) {
+  crowding = min(F64(@moon.rubble.flying.size) / 4000.0, 1.0)
+  wanted = max(close_view + (wide_view - close_view) * crowding, @moon.mass.reach * 1.35)
+  @view_radius += (wanted - @view_radius) * step_seconds / 3.0
 }

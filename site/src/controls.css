@@ -1,0 +1,18 @@
+.toolbar {
+  position: fixed;
+  inset: auto 0.5rem 1rem;
+  display: flex;
+  flex-wrap: wrap;
+  justify-content: center;
+  align-items: center;
+  gap: 0.3rem 0.5rem;
+  width: fit-content;
+  margin-inline: auto;
+  padding: 0.4rem;
+  border: 1px solid #fff2;
+  border-radius: 0.9rem;
+  background: #0a0d1ad0;
+}
+
+.spin { display: flex; align-items: center; gap: 0.6rem; margin: 0 0.5rem; }
+.spin input { width: 10rem; }

@@ -1,0 +1,33 @@
+import ./geometry { vec2 }
+
+fn drag(edit world: World, path: [Vec2]) {
+  world.obey(:press(path[0]))
+  for place in path { world.obey(:move(place)) }
+  world.obey(:release)
+}
+
+fn run(edit world: World, seconds: Int) {
+  for _ in 0..seconds * 60 { world.step() }
+}
+
+test "dragging clockwise speeds the spin, and dragging back slows it" {
+  var world = World(:potato, 1)
+  drag(edit world, [vec2(0, 1), vec2(-1, 0), vec2(0, -1)])
+  expect (world.moon.spin.rate - 0.6).abs() < 0.001
+  drag(edit world, [vec2(0, -1), vec2(-1, 0)])
+  expect (world.moon.spin.rate - 0.55).abs() < 0.001
+}
+
+test "dragging straight outward, or moving without a press, leaves the spin alone" {
+  var world = World(:potato, 1)
+  drag(edit world, [vec2(1, 1), vec2(2, 2)])
+  world.obey(:move(vec2(-1, 1)))
+  expect world.moon.spin.rate == 0.5
+}
+
+test "the view draws back while gravel is flying" {
+  var world = World(:potato, 1)
+  world.obey(:set_spin(0.7))
+  run(edit world, 5)
+  expect close_view + 15.0 < world.view_radius <= wide_view
+}
