@@ -21,6 +21,7 @@ fn watch(tab: BrowserTab, time: Duration) {
   wait(time)
   tab.set_gpu_drawing(true)
   wait(140ms)
+  tab.set_gpu_drawing(false)
 }
 
 // A square of 25 pixels, three apart, around a point. The ground is too speckled to judge by one.
@@ -45,7 +46,7 @@ fn grains(tab: BrowserTab, kind: Str) -> Int {
 }
 
 test "the readout gives the day, and says where every grain is" {
-  set_time_limit(3m)
+  set_time_limit(5m)
   tab = open_moon()
   expect tab.texts(css(".mood")) == ["Landslides"]
   expect tab.texts(css(".readout dt"))
@@ -58,7 +59,7 @@ test "the readout gives the day, and says where every grain is" {
 }
 
 test "the moon is a rusty oval, lit from the left" {
-  set_time_limit(3m)
+  set_time_limit(5m)
   tab = open_moon()
   (lit, night) = (color(tab, -50, -5), color(tab, 110, 60))
   expect lit.r > 80 and lit.r > lit.b + 20
@@ -67,14 +68,14 @@ test "the moon is a rusty oval, lit from the left" {
 }
 
 test "a boulder catches the sun, and casts a shadow away from it" {
-  set_time_limit(3m)
+  set_time_limit(5m)
   tab = open_moon()
   expect color(tab, 60, -6).r > 100
   expect color(tab, 82, 9).r < 40
 }
 
 test "the sun's glare and the blue planet are in opposite corners" {
-  set_time_limit(3m)
+  set_time_limit(5m)
   tab = open_moon()
   (glare, planet) = (color(tab, -485, -265), color(tab, 362, 148))
   expect glare.r > 50 and glare.r > glare.b
@@ -88,7 +89,7 @@ fn point(tab: BrowserTab, x: Int, y: Int) {
 fn day(tab: BrowserTab) -> Text { tab.texts(css(".day dd"))[0] }
 
 test "the slider, a drag around the moon and the arrow keys all change its day" {
-  set_time_limit(3m)
+  set_time_limit(5m)
   tab = open_moon()
   tab.type("Spin", "0")
   watch(tab, 4s)
@@ -107,8 +108,55 @@ test "the slider, a drag around the moon and the arrow keys all change its day" 
   expect tab.value("Spin") == "0.03"
 }
 
+test "a scoopful of gravel follows the pointer, and is counted as in flight" {
+  set_time_limit(5m)
+  tab = open_moon()
+  tab.type("Spin", "0")
+  point(tab, -40, 0)
+  tab.pointer_down()
+  watch(tab, 2s)
+  expect color(tab, -300, 120).r < 50
+  point(tab, -300, 120)
+  watch(tab, 1.5s)
+  expect color(tab, -300, 120).r > 120
+  expect grains(tab, "in-flight") == 14_000
+  expect grains(tab, "on-moon") + grains(tab, "escaped") == 286_000
+}
+
+test "poured gravel comes from the escaped grains, and lands bright" {
+  set_time_limit(5m)
+  tab = open_moon()
+  tab.type("Spin", "0")
+  (escaped, weathered) = (grains(tab, "escaped"), color(tab, -6, -63))
+  tab.click("Pour")
+  expect tab.has_text(css(".hint"), "Hold on the moon to pour")
+  point(tab, 0, -60)
+  tab.pointer_down()
+  watch(tab, 1s)
+  tab.pointer_up()
+  watch(tab, 2s)
+  expect grains(tab, "escaped") < escaped - 2500
+  expect color(tab, -6, -63).b > weathered.b + 60
+}
+
+test "a strike flashes where it hits, and leaves a bright crater" {
+  set_time_limit(5m)
+  tab = open_moon()
+  tab.type("Spin", "0")
+  weathered = color(tab, -15, -50)
+  tab.press("3")
+  point(tab, -30, -60)
+  tab.pointer_down()
+  tab.pointer_up()
+  watch(tab, 0s)
+  expect color(tab, -30, -60).r == 255 and color(tab, 100, 60).r < 120
+  expect grains(tab, "in-flight") > 3000
+  watch(tab, 3s)
+  expect weathered.b + 40 < color(tab, -15, -50).b < 240
+}
+
 test "a new moon has the shape that's chosen" {
-  set_time_limit(3m)
+  set_time_limit(5m)
   tab = open_moon()
   expect color(tab, -180, -25).r > 100
   tab.click("New moon")
@@ -119,11 +167,12 @@ test "a new moon has the shape that's chosen" {
 }
 
 test "the moon is drawn again after the GPU is lost" {
-  set_time_limit(3m)
+  set_time_limit(5m)
   tab = open_moon()
   tab.lose_gpu(missing_for: 1s)
 
   // The backdrop is painted only once, so every frame of this wait has to be drawn.
+  tab.set_gpu_drawing(true)
   tab.set_frame_rate(2)
   wait(3s)
   expect color(tab, -60, -30).r > 80

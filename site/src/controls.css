@@ -16,3 +16,14 @@
 
 .spin { display: flex; align-items: center; gap: 0.6rem; margin: 0 0.5rem; }
 .spin input { width: 10rem; }
+
+.hint {
+  position: absolute;
+  inset: auto 0 100%;
+  margin: 0 0 0.5rem;
+  color: #fffc;
+  font-size: 0.85rem;
+  text-align: center;
+  text-shadow: 0 0 6px black, 0 0 3px black;
+  pointer-events: none;
+}

@@ -3,11 +3,13 @@ import icons { Icon }
 import widgets/menus
 import widgets/shortcuts
 import ./geometry { Vec2, vec2 }
+import ./hand { Tool }
 import ./shapes { Shape }
 import ./spin
 import ./world { Order }
 
 var orders: List<Order> = []
+var tool = Tool.scoop
 
 // The pointer that's pressed. Any other finger is ignored until this one lifts.
 var pressed_id: Int? = none
@@ -22,7 +24,7 @@ fn place_of(event: PointerEvent) -> Vec2 {
 pub fn press(event: PointerEvent) {
   if event.button != 0 or @pressed_id is not none { return }
   @pressed_id = event.id
-  @orders.push(:press(place_of(event)))
+  @orders.push(:press(place_of(event), @tool))
 }
 
 pub fn move(event: PointerEvent) {
@@ -35,9 +37,12 @@ pub fn release(event: PointerEvent) {
   @orders.push(:release)
 }
 
-type Key = clockwise | counterclockwise
+type Key = choose(Tool) | clockwise | counterclockwise
 
 const keys: List<shortcuts.Command<Key>> = [
+  shortcuts.Command { id: :choose(:scoop), label: "Scoop", keys: "1" },
+  shortcuts.Command { id: :choose(:pour), label: "Pour", keys: "2" },
+  shortcuts.Command { id: :choose(:strike), label: "Strike", keys: "3" },
   shortcuts.Command { id: :clockwise, label: "Spin more clockwise", keys: "right" },
   shortcuts.Command { id: :counterclockwise, label: "Spin more counterclockwise", keys: "left" },
 ]
@@ -47,6 +52,7 @@ var listener = shortcuts.Listener()
 pub fn hear_key(event: KeyEvent) {
   key = @listener.press(event, keys) else return
   match key {
+    :choose(chosen) => @tool = chosen
     :clockwise => @orders.push(:nudge_spin(0.02))
     :counterclockwise => @orders.push(:nudge_spin(-0.02))
   }
@@ -54,8 +60,24 @@ pub fn hear_key(event: KeyEvent) {
 
 fn start_over(shape: Shape) { @orders.push(:start_over(shape, u16(Random.below(1000)))) }
 
+table hint(chosen: Tool) -> Str {
+  :scoop  => "Hold on the moon to scoop it, then drop the gravel or fling it."
+  :pour   => "Hold on the moon to pour escaped gravel, or drag away to put it in orbit."
+  :strike => "Tap the moon to blast a crater and shake its slopes loose."
+}
+
+view ToolButton(choice: Tool, children: view()) {
+  <button aria-pressed={@tool == choice} on.click={@tool = choice}>children()</button>
+}
+
 pub view Toolbar(rate: F64) {
   <div class="toolbar">
+    <p class="hint">{hint(@tool)}<br/>"Drag around it to change its spin."</p>
+    <div class="segmented" role="group" aria-label="Tool">
+      <ToolButton choice={:scoop}><Icon name={icons.shovel}/>"Scoop"</ToolButton>
+      <ToolButton choice={:pour}><Icon name={icons.mountain}/>"Pour"</ToolButton>
+      <ToolButton choice={:strike}><Icon name={icons.zap}/>"Strike"</ToolButton>
+    </div>
     <label class="spin">
       "Spin"
       <input

@@ -13,18 +13,21 @@ pub const escape_distance = 170.0
 const sun_push = vec3(0.3, 0.175, 0.0)
 
 pub fn fall(edit grain: Grain, field: Field, turning: Spin, seconds: F64) {
-  pull = field.at(Vec3.of(turning.to_moon(grain.at.xy()), grain.at.z))
-  grain.velocity += (Vec3.of(turning.to_sky(pull.xy()), pull.z) + sun_push) * seconds
+  if not grain.is_held {
+    pull = field.at(Vec3.of(turning.to_moon(grain.at.xy()), grain.at.z))
+    grain.velocity += (Vec3.of(turning.to_sky(pull.xy()), pull.z) + sun_push) * seconds
+  }
+
   grain.at += grain.velocity * seconds
 }
 
 // The cell whose pile this grain has run into, on either side of the equator.
 pub fn pile_hit(grain: Grain, piles: [Size], heap: Mass, turning: Spin) -> Cell? {
-  if grain.at.xy().length_squared() > (heap.reach + 1.0).powi(2) { return none }
+  if grain.is_held or grain.at.xy().length_squared() > (heap.reach + 1.0).powi(2) { return none }
   cell = grid.nearest(turning.to_moon(grain.at.xy()) + heap.center)
   if grain.at.z.abs() < mass.height(piles[cell]) { cell } else { none }
 }
 
-pub fn is_beyond(grain: Grain, distance: F64) -> Bool {
-  grain.at.length_squared() > distance * distance
+pub fn is_adrift_beyond(grain: Grain, distance: F64) -> Bool {
+  not grain.is_held and grain.at.length_squared() > distance * distance
 }

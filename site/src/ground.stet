@@ -10,11 +10,17 @@ const settled_grip = 235.0
 const loose_grip = 75.0
 const settling_seconds = 0.7
 const weathering_seconds = 22.0
+pub const quake_speed = 45.0
+const quake_range = 110.0
 
 // `freshness` and `looseness` run from 0 to 1. `flow` is the way that grains have lately left.
 pub data Patch { freshness: F64 = 0.0, looseness: F64 = 0.0, flow: Vec2 = vec2(0, 0) }
 
-pub type Ground { pub readonly patches: List<Patch> } where patches.size == grid.cell_count
+// A ring of shaking that spreads from a place on the grid.
+data Quake { center: Vec2, strength: F64, radius: F64 = 0.0 }
+
+pub type Ground { pub readonly patches: List<Patch>, quakes: List<Quake> = [] }
+  where patches.size == grid.cell_count
 
 pub fn Ground.new() -> Ground { Ground { patches: List.filled(grid.cell_count, Patch {}) } }
 
@@ -44,6 +50,25 @@ pub fn Ground.follow_slide(edit self, from: Cell, heading: Heading) {
   @cover(grid.neighbor(from, heading), @patches[from].freshness)
   @uncover(from)
   @patches[from].flow += vec2(F64(heading.dx), F64(heading.dy))
+}
+
+pub fn Ground.start_quake(edit self, center: Vec2, strength: F64) {
+  @quakes.push(Quake { center, strength })
+}
+
+// A quake moves no grain itself. It only loosens the ground as it passes.
+pub fn Ground.spread_quakes(edit self, cells: [Cell], seconds: F64) {
+  for edit quake in @quakes {
+    quake.radius += quake_speed * seconds
+    for cell in cells {
+      behind = quake.radius - grid.offset(cell, quake.center).length()
+      if 0.0 <= behind < 6.0 {
+        @patches[cell].looseness = max(@patches[cell].looseness, quake.strength)
+      }
+    }
+  }
+
+  @quakes.retain(quake => quake.radius < quake_range)
 }
 
 // Loose gravel settles quickly, and sunlight slowly darkens what's fresh.

@@ -18,3 +18,13 @@ test "gravel grips less after a slide, until it settles" (cell: Cell) {
   for _ in 0..20 { ground.age([cell], 0.1) }
   expect ground.grip(cell) == settled
 }
+
+test "a quake loosens near ground first, and far ground later" {
+  var ground = Ground()
+  (near, far) = (grid.cell_at(10, 0), grid.cell_at(0, -60))
+  ground.start_quake(vec2(0, 0), 0.5)
+  for _ in 0..10 { ground.spread_quakes([near, far], 0.05) }
+  expect (ground.patches[near].looseness, ground.patches[far].looseness) == (0.5, 0.0)
+  for _ in 0..50 { ground.spread_quakes([near, far], 0.05) }
+  expect ground.patches[far].looseness == 0.5 and ground.quakes.is_empty()
+}

@@ -26,7 +26,7 @@ pub type Moon {
   pub readonly lately_slid: F64 = 0.0,
   pub readonly lately_shed: F64 = 0.0,
   pub spin: Spin,
-  dice: Dice,
+  pub dice: Dice,
 }
 
 pub fn Moon.new(shape: Shape, rate: F64, seed: u16 = 1) -> Moon {
@@ -57,13 +57,26 @@ pub fn Moon.step(edit self) {
   @mass = Mass.of(@rubble.piles, @mass.center)
   @field.refresh_row(@rubble.piles, @mass)
   @ground.age(@mass.cells, step_seconds)
+  @ground.spread_quakes(@mass.cells, step_seconds)
 }
 
 // Where a cell is, measured from the spin axis.
 pub fn Moon.place_of(self, cell: Cell) -> Vec2 { grid.offset(cell, @mass.center) }
 
+// The cell that's seen at this place in the sky, if it has any grains.
+pub fn Moon.pile_at(self, in_sky: Vec2) -> Cell? {
+  cell = grid.nearest(@spin.to_moon(in_sky) + @mass.center)
+  if in_sky.length() < @mass.reach + 1.0 and @rubble.piles[cell] > 0 { cell } else { none }
+}
+
 pub fn Moon.top_of(self, cell: Cell) -> Vec3 {
   Vec3.of(@place_of(cell), mass.height(@rubble.piles[cell]))
+}
+
+// The direction in the sky that's away from gravity, at the top of a pile.
+pub fn Moon.up_at(self, cell: Cell) -> Vec3 {
+  up = @field.at(@top_of(cell)).normalize_or_zero() * -1.0
+  Vec3.of(@spin.to_sky(up.xy()), up.z)
 }
 
 // What acts on the top grain of a pile.
@@ -112,21 +125,38 @@ pub fn Moon.lift_at(self, place: Vec2) -> F64 {
 }
 
 // Throws a pile's top grain into flight. It keeps the speed of the turning ground, and gains
-// `kick`.
-pub fn Moon.throw(edit self, cell: Cell, kick: Vec3) {
+// `kick`. It begins `head_start` above the pile.
+pub fn Moon.throw(edit self, cell: Cell, kick: Vec3, head_start: F64 = 0.0, is_held: Bool = false) {
   top = @top_of(cell)
   at = @spin.to_sky(top.xy() + @dice.in_disc() * 0.5)
   velocity = Vec3.of(@spin.ground_velocity(at), 0.0) + kick
-  @rubble.launch(cell, Grain { at: Vec3.of(at, top.z), velocity, look: @dice.roll() })
+  @rubble.launch(cell, Grain {
+    at: Vec3.of(at, top.z + head_start),
+    velocity,
+    look: @dice.roll(),
+    is_held,
+  })
+
   @ground.uncover(cell)
 }
+
+// Brings an escaped grain back into flight, if there is one.
+pub fn Moon.recall(edit self, at: Vec3, velocity: Vec3) {
+  @rubble.recall(Grain { at, velocity, look: @dice.roll() })
+}
+
+pub fn Moon.shake(edit self, in_sky: Vec2, strength: F64) {
+  @ground.start_quake(@spin.to_moon(in_sky) + @mass.center, strength)
+}
+
+pub fn Moon.steer(edit self, change: fn(edit Grain)) { @rubble.steer(change) }
 
 fn Moon.fly(edit self) {
   @rubble.steer((edit grain) => flight.fall(edit grain, @field, @spin, step_seconds))
   for index in reverse 0..@rubble.flying.size {
     if flight.pile_hit(@rubble.flying[index], @rubble.piles, @mass, @spin) is some(cell) {
       @land(index, cell)
-    } else if flight.is_beyond(@rubble.flying[index], flight.escape_distance) {
+    } else if flight.is_adrift_beyond(@rubble.flying[index], flight.escape_distance) {
       @rubble.lose(index)
     }
   }
@@ -145,7 +175,7 @@ fn Moon.land(edit self, index: Size, cell: Cell) {
 fn Moon.thin_the_sky(edit self) {
   for _ in crowded_sky..@rubble.flying.size {
     index = @dice.below(@rubble.flying.size)
-    if flight.is_beyond(@rubble.flying[index], @mass.reach + 20.0) { @rubble.lose(index) }
+    if flight.is_adrift_beyond(@rubble.flying[index], @mass.reach + 20.0) { @rubble.lose(index) }
   }
 }
 

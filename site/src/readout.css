@@ -1,11 +1,13 @@
 .readout {
   position: fixed;
-  top: 1.5rem;
-  right: 1.5rem;
-  width: 12.5rem;
+  top: 1rem;
+  right: 1rem;
+  width: 14rem;
+  padding: 0.7rem 0.9rem;
+  border-radius: 0.9rem;
+  background: #0a0d1ab0;
   font-size: 0.85rem;
   font-variant-numeric: tabular-nums;
-  text-shadow: 0 0 6px black;
   pointer-events: none;
 }
 
@@ -29,7 +31,7 @@ dt { color: var(--tone, var(--muted-foreground)); font-size: inherit; }
 .total { margin-top: 0.3rem; padding-top: 0.3rem; border-top: 1px solid #fff3; }
 
 @media (max-width: 640px) {
-  .readout { top: 3.2rem; right: 1rem; left: 1rem; width: auto; }
+  .readout { top: 3.2rem; right: 0.5rem; left: 0.5rem; width: auto; }
   .census { display: flex; justify-content: space-between; }
   .census > div { display: block; }
   .total { margin: 0; padding: 0; border: 0; }

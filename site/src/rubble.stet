@@ -10,8 +10,8 @@ import ./slope { Forces, Grip }
 pub const total = 300_000
 
 // A grain in flight. It's placed against the stars, which don't turn, with the moon's center at 0.
-// `look` is a number from 0 to 1 that sets it apart from the others.
-pub data Grain { at: Vec3, velocity: Vec3, look: F64 = 0.5 }
+// `look` is a number from 0 to 1 that sets it apart from the others. One in a scoop `is_held`.
+pub data Grain { at: Vec3, velocity: Vec3, look: F64 = 0.5, is_held: Bool = false }
 
 pub type Rubble {
   pub readonly piles: List<Size>,

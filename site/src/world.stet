@@ -1,13 +1,14 @@
 // The moon, and all that happens to it.
 import ./geometry { Vec2 }
-import ./hand { Hand }
+import ./hand { Hand, Tool }
+import ./impact { Flash }
 import ./moon { Moon, step_seconds }
 import ./shapes { Shape }
 
 // What a person asks for. A place is measured from the window's middle, and its nearest edge is 1
 // away.
 pub type Order =
-  | press(at: Vec2)
+  | press(at: Vec2, Tool)
   | move(to: Vec2)
   | release
   | set_spin(rate: F64)
@@ -21,6 +22,7 @@ const wide_view = 88.0
 pub type World {
   pub readonly moon: Moon,
   pub readonly hand: Hand? = none,
+  pub readonly flashes: List<Flash> = [],
   pub readonly view_radius: F64 = close_view,
   pub readonly time: F64 = 0.0,
 }
@@ -29,19 +31,34 @@ pub fn World.new(shape: Shape, seed: u16) -> World { World { moon: Moon(shape, s
 
 pub fn World.obey(edit self, order: Order) {
   match order {
-    :press(at) => @hand = Hand.press(at * @view_radius)
+    :press(at, tool) => @press(at * @view_radius, tool)
     :move(to) => if edit @hand is some(held) { held.move(edit @moon, to * @view_radius) }
-    :release => @hand = none
+    :release => {
+      hand.let_go(edit @moon)
+      @hand = none
+    }
     :set_spin(rate) => @moon.spin.set_rate(rate)
     :nudge_spin(change) => @moon.spin.set_rate(@moon.spin.rate + change)
     :start_over(shape, seed) => self = World(shape, seed)
   }
 }
 
+fn World.press(edit self, at: Vec2, tool: Tool) {
+  pressed = Hand.press(@moon, at, tool)
+  if pressed.gesture is :using(:strike) { @strike(at, hand.brush_radius) }
+  @hand = pressed
+}
+
+fn World.strike(edit self, at: Vec2, radius: F64) {
+  if impact.strike(edit @moon, at, radius) is some(flash) { @flashes.push(flash) }
+}
+
 pub fn World.step(edit self) {
   @time += step_seconds
+  if edit @hand is some(held) { held.step(edit @moon) } else { @frame_the_view() }
   @moon.step()
-  if @hand is none { @frame_the_view() }
+  for edit flash in @flashes { flash.age += step_seconds }
+  @flashes.retain(flash => flash.age < impact.flash_seconds)
 }
 
 // The view draws back to take in flying gravel, or a moon that has grown long.

@@ -1,7 +1,7 @@
 import ./geometry { vec2 }
 
 fn drag(edit world: World, path: [Vec2]) {
-  world.obey(:press(path[0]))
+  world.obey(:press(path[0], :scoop))
   for place in path { world.obey(:move(place)) }
   world.obey(:release)
 }

@@ -1,7 +1,7 @@
 // Draws the grains in flight, and the haze of sunlit dust around them.
 import gpu
 import graphics { Frame, RenderPass, Texture }
-import shading { Quad, Rgb, Vec2, Vec3, rgb, saturate, sin, smoothstep, transparent }
+import shading { Quad, Rgb, Vec2, Vec3, fract, rgb, saturate, sin, smoothstep, transparent }
 import ../flight
 import ../moon { Moon }
 import ./lens { Lens }
@@ -15,7 +15,7 @@ pub type Gravel { specks: gpu.Buffer<Speck>, haze: Texture }
 
 // The haze is so soft that a small texture is enough, whatever the window's size.
 const haze_pixels = 256
-const haze_radius = 4.5
+const haze_radius = 6.0
 
 pub fn Gravel.new(edit frame: Frame, moon: Moon, lens: Lens) -> Gravel {
   specks = gpu.Buffer.of(moon.rubble.flying.map(grain => {
@@ -30,7 +30,7 @@ pub fn Gravel.new(edit frame: Frame, moon: Moon, lens: Lens) -> Gravel {
       speck => Quad.square(speck.at.xy(), haze_radius),
       (pixel, speck) => {
         nearness = saturate(1 - (pixel.uv * 2 - 1).length_squared())
-        speck.dust_color().with_alpha(nearness * nearness * 0.006 * speck.presence())
+        speck.dust_color().with_alpha(nearness.powi(4) * 0.0035 * speck.presence())
       },
     )
   })
@@ -68,16 +68,17 @@ pub fn Gravel.draw_grains(self, edit pass: RenderPass, lens: Lens, relief: Relie
 
       // A grain tumbles as it goes, and so it glints.
       glint = 0.75 + 0.35 * sin((speck.at.x + speck.at.y) * 0.6 + speck.look * 900)
-      sunlit = light.sunlight * (0.5 * glint * speck.sunshine(form, lens))
-      cover = smoothstep(1, 0.25, (pixel.uv * 2 - 1).length()) * (0.35 + 0.65 * speck.look)
-      light.expose(sunlit + rgb(0.08, 0.15, 0.3)).with_alpha(cover * speck.presence())
+      rock = rgb(0.07, 0.04, 0.03).mix(rgb(0.7, 0.72, 0.8), fract(speck.look * 313).powi(2))
+      lit = rock * (light.sunlight * (glint * speck.sunshine(form, lens)) + light.planetshine)
+      cover = smoothstep(1, 0.25, (pixel.uv * 2 - 1).length()) * (0.55 + 0.45 * speck.look)
+      light.expose(lit).with_alpha(cover * speck.presence())
     },
   )
 }
 
 // Most grains are fine, and a few are coarse.
 fn Speck.streak(self, lens: Lens) -> Quad {
-  radius = lens.pixel * 0.8 + 0.03 + @look.powi(24) * 0.26
+  radius = lens.pixel * 0.8 + 0.03 + fract(@look * 71).powi(24) * 0.26
   Quad.stroke(@at.xy() - @velocity * 0.012, @at.xy(), radius)
 }
 

@@ -6,7 +6,7 @@ pub const sun = vec3(-0.76, -0.44, 0.48)
 pub const sunlight = rgb(3.8, 3.25, 2.6)
 
 const planet = vec3(0.78, 0.58, 0.22)
-const planetshine = rgb(0.12, 0.27, 0.55)
+pub const planetshine = rgb(0.12, 0.27, 0.55)
 const starlight = rgb(0.035, 0.045, 0.085)
 
 // The light that falls on a surface. `sunny` is 0 in shadow and 1 out of it.

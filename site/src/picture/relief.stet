@@ -11,7 +11,7 @@ import ./lens { Lens }
 import ./light
 
 // One pile, as the GPU sees it. `at` is its place in the sky.
-pub data Tile { cell: u32, at: Vec2, height: F32, freshness: F32, flow: Vec2 }
+pub data Tile { cell: u32, at: Vec2, height: F32, freshness: F32, looseness: F32, flow: Vec2 }
 
 // Both maps have a pixel for each cell. `form` holds the height, the freshness, and how much of the
 // neighborhood has any grains. `shade` holds the normal's x and y in the sky, the sun's share, and
@@ -49,6 +49,7 @@ fn Tile.of(moon: Moon, cell: grid.Cell) -> Tile {
     at: moon.spin.to_sky(moon.place_of(cell)).to_f32(),
     height: F32(mass.height(moon.rubble.piles[cell])),
     freshness: F32(patch.freshness),
+    looseness: F32(patch.looseness),
     flow: moon.spin.to_sky(patch.flow).to_f32(),
   }
 }
@@ -106,8 +107,8 @@ pub fn normal_of(shade: Rgba) -> Vec3 {
 // Weathered rock is dark and rusty, and fresh rock is pale. `tint` picks among the kinds of each.
 pub fn rock_color(freshness: F32, tint: F32) -> Rgb {
   weathered = rgb(0.15, 0.074, 0.042).mix(rgb(0.105, 0.084, 0.078), tint)
-  fresh = rgb(0.6, 0.58, 0.55).mix(rgb(0.46, 0.6, 0.78), tint)
-  weathered.mix(fresh, smoothstep(0, 1, freshness) * saturate(freshness).sqrt())
+  fresh = rgb(0.56, 0.5, 0.43).mix(rgb(0.36, 0.5, 0.72), tint)
+  weathered.mix(fresh, freshness * freshness)
 }
 
 pub fn Relief.draw_soil(self, edit pass: RenderPass, lens: Lens, reach: F32) {

@@ -3,6 +3,7 @@ import browser
 import graphics { Frame, Texture }
 import shading { black }
 import ../world { World }
+import ./flashes
 import ./gravel { Gravel }
 import ./lens { Lens }
 import ./relief { Relief }
@@ -27,6 +28,7 @@ pub fn Scene.draw(edit self, world: World, canvas: HTMLCanvasElement) {
     relief.draw_soil(edit pass, lens, F32(world.moon.mass.reach))
     stones.draw(edit pass, relief, lens)
     gravel.draw_grains(edit pass, lens, relief)
+    flashes.draw(edit pass, world.flashes)
   })
 }
 

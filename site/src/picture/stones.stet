@@ -54,8 +54,9 @@ fn resting(tile: Tile, grade: Grade, lens: Lens) -> Stone {
 
   // Stones crowd into fields, and leave smooth ground between where the moon's form shows.
   crowding = 0.15 + 1.4 * smoothstep(0.3, 0.75, noise(relief.map_pixel(tile.cell) * 0.12))
+  rattle = direction(lens.time * 26 + pick(seed, 4) * tau) * (tile.looseness * 0.14)
   Stone {
-    at: tile.at + lens.to_sky(vec2(pick(seed, 2), pick(seed, 3)) - 0.5),
+    at: tile.at + rattle + lens.to_sky(vec2(pick(seed, 2), pick(seed, 3)) - 0.5),
     radius: if pick(seed, 0) < grade.share * crowding {
       min(radius, 0.3 + tile.height * 0.3)
     } else {

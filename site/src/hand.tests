@@ -1,0 +1,74 @@
+import ./geometry { vec2 }
+import ./grid
+import ./helpers { moved, run }
+
+fn hold(edit body: Moon, at: Vec2, tool: Tool, seconds: Int) -> Hand {
+  var held = Hand.press(body, at, tool)
+  keep_holding(edit held, edit body, seconds)
+  held
+}
+
+fn keep_holding(edit held: Hand, edit body: Moon, seconds: Int) {
+  for _ in 0..seconds * 60 {
+    held.step(edit body)
+    body.step()
+  }
+}
+
+fn pile(body: Moon, x: Int, y: Int) -> Int { body.rubble.piles[grid.cell_at(x, y)] }
+
+test "a press on the moon uses the tool, and one beside it spins" {
+  body = Moon(:ball, 0.0)
+  expect Hand.press(body, vec2(20, 0), :pour).gesture == :using(:pour)
+  expect Hand.press(body, vec2(40, 0), :pour).gesture == :spinning
+  expect Hand.press(body, vec2(160, 0), :pour).gesture == :spinning
+}
+
+test "a scoop fills up, and carries its grains to where they're let go" {
+  var body = Moon(:ball, 0.0)
+  (west, east) = (pile(body, -15, 0), pile(body, 15, 0))
+  var held = hold(edit body, vec2(-15, 0), :scoop, 3)
+  expect body.rubble.flying.size == scoop_capacity
+
+  held.move(edit body, vec2(15, 0))
+  keep_holding(edit held, edit body, 2)
+  let_go(edit body)
+  run(edit body, 4)
+  expect pile(body, -15, 0) < west - 20 and pile(body, 15, 0) > east + 10
+  expect body.rubble.flying.size < 100
+}
+
+test "a scoop that's dragged far away doesn't dig the moon around the grid's edge" {
+  var body = Moon(:ball, 0.0)
+  var held = Hand.press(body, vec2(0, 0), :scoop)
+  held.move(edit body, vec2(160, 0))
+  keep_holding(edit held, edit body, 1)
+  expect body.rubble.flying.is_empty()
+}
+
+fn eastern_piles(body: Moon) -> List<Size> {
+  List.filled_by(grid.cell_count, cell => if 5 < cell % grid.width < 80 {
+    body.rubble.piles[cell]
+  } else {
+    0
+  })
+}
+
+test "scooping one side of a resting moon starts landslides on the other" {
+  var body = Moon(:potato, 0.45)
+  run(edit body, 15)
+  before = eastern_piles(body)
+  run(edit body, 3)
+  expect moved(before, eastern_piles(body)) == 0
+
+  _ = hold(edit body, body.spin.to_sky(vec2(-25, -10)), :scoop, 8)
+  expect moved(before, eastern_piles(body)) > 500
+}
+
+test "pouring brings escaped grains back as a hill" {
+  var body = Moon(:ball, 0.0)
+  (before, escaped) = (pile(body, 0, 10), body.rubble.escaped)
+  _ = hold(edit body, vec2(0, 10), :pour, 2)
+  expect body.rubble.escaped == escaped - 5400
+  expect pile(body, 0, 10) > before + 10
+}
