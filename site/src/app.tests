@@ -86,6 +86,44 @@ fn point(tab: BrowserTab, x: Int, y: Int) {
   tab.point_at(css("canvas"), F64(500 + x), F64(280 + y))
 }
 
+fn is_gold(pixel: TestColor) -> Bool { pixel.r > 110 and pixel.r > pixel.b + 40 }
+
+// Whether a dot of the balance line is at about this height, straight above the moon.
+fn has_dot_above(tab: BrowserTab, height: Int) -> Bool {
+  List
+    .filled_by(120, k => tab.color_at(css("canvas"), F64(494 + k % 12), F64(275 - height + k / 12)))
+    .any(is_gold)
+}
+
+test "a dotted line shows where spin cancels gravity, and widens as the spin slows" {
+  set_time_limit(5m)
+  tab = open_moon()
+  expect has_dot_above(tab, 177) and not has_dot_above(tab, 225)
+  tab.type("Spin", "0.35")
+  watch(tab, 0s)
+  expect has_dot_above(tab, 225) and not has_dot_above(tab, 177)
+}
+
+test "a fast spin brightens the ground, and flings out two arms of gravel" {
+  set_time_limit(5m)
+  tab = open_moon()
+  tab.type("Spin", "0.65")
+  watch(tab, 5s)
+  expect tab.texts(css(".mood")) == ["Shedding gravel"]
+  expect grains(tab, "in-flight") > 5000 and grains(tab, "total") == 300_000
+
+  // Only the pole, where spin counts for least, keeps its crust.
+  (flank, pole) = (color(tab, -60, -57), color(tab, -12, 5))
+  expect flank.b > 130 and pole.b < 90
+
+  // Each arm has bright grains, and a haze between them.
+  for arm in [patch(tab, -154, 67), patch(tab, 183, -70)] {
+    expect arm.any(pixel => pixel.g > 190) and arm.all(pixel => pixel.r > 60)
+  }
+
+  expect color(tab, -200, -150).r < 40
+}
+
 fn day(tab: BrowserTab) -> Text { tab.texts(css(".day dd"))[0] }
 
 test "the slider, a drag around the moon and the arrow keys all change its day" {
@@ -99,9 +137,12 @@ test "the slider, a drag around the moon and the arrow keys all change its day" 
   point(tab, 0, -250)
   tab.pointer_down()
   point(tab, 250, 0)
+  watch(tab, 0s)
+  expect patch(tab, 250, 0).any(is_gold)
   tab.pointer_up()
   watch(tab, 0s)
   expect day(tab).starts_with("34 h") and tab.value("Spin") == "0.05"
+  expect not patch(tab, 250, 0).any(is_gold)
 
   tab.press("left")
   watch(tab, 0s)

@@ -120,8 +120,20 @@ fn Moon.is_over_the_brink(self, cell: Cell) -> Bool {
 }
 
 // By how much spin beats gravity, at a place on the plane of the equator.
-pub fn Moon.lift_at(self, place: Vec2) -> F64 {
+fn Moon.lift_at(self, place: Vec2) -> F64 {
   (@field.at(Vec3.of(place, 0.0)).xy() + @spin.fling(place)).dot(place.normalize_or_zero())
+}
+
+// How far out spin cancels gravity, in this direction. It's none if the moon is barely turning.
+pub fn Moon.balance_distance(self, outward: Vec2) -> F64? {
+  var inside = 0.0, outside = flight.escape_distance
+  if @lift_at(outward * outside) <= 0.0 { return none }
+  for _ in 0..14 {
+    middle = (inside + outside) / 2.0
+    if @lift_at(outward * middle) > 0.0 { outside = middle } else { inside = middle }
+  }
+
+  outside
 }
 
 // Throws a pile's top grain into flight. It keeps the speed of the turning ground, and gains

@@ -59,3 +59,12 @@ test "a crowded sky is thinned, but not near the moon" {
   expect moon.rubble.flying.size == crowded_sky
   expect moon.rubble.flying.count(grain => grain.at.x < 50.0) == 5000
 }
+
+test "spin cancels gravity where Kepler's third law says that it should" {
+  ball = Moon(:ball, 0.25)
+  radius_cubed = F64(ball.mass.grains) / 3.0 / (4.0 / 3.0 * 3.1416)
+  expected = (radius_cubed * (gravity.ball_limit / 0.25).powi(2)).cbrt()
+  found = ball.balance_distance(vec2(0, 1)) else 0.0
+  expect (found - expected).abs() < 1.0
+  expect Moon(:ball, 0.0).balance_distance(vec2(0, 1)) is none
+}

@@ -5,6 +5,7 @@ import shading { black }
 import ../world { World }
 import ./flashes
 import ./gravel { Gravel }
+import ./guides
 import ./lens { Lens }
 import ./relief { Relief }
 import ./sky
@@ -25,10 +26,14 @@ pub fn Scene.draw(edit self, world: World, canvas: HTMLCanvasElement) {
     pass.camera = lens.camera
     pass.fill(pixel => backdrop.sample(pixel.uv).rgb())
     gravel.draw_haze(edit pass)
+    guides.draw_balance_line(edit pass, world.moon, lens)
     relief.draw_soil(edit pass, lens, F32(world.moon.mass.reach))
     stones.draw(edit pass, relief, lens)
     gravel.draw_grains(edit pass, lens, relief)
     flashes.draw(edit pass, world.flashes)
+    if world.hand is some(hand) and hand.gesture is :spinning {
+      guides.draw_wheel(edit pass, hand.at.to_f32(), F32(world.moon.spin.rate), lens)
+    }
   })
 }
 
