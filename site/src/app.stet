@@ -50,7 +50,7 @@ task play {
     }
 
     graphics.resize_to_display(canvas)
-    scene.draw(world, canvas)
+    scene.draw(world, canvas, controls.shows_slopes)
     @latest = Reading.of(world.moon)
   }
 }
@@ -71,7 +71,7 @@ view Page() {
       <p>"Its own shape and spin decide which way is down."</p>
     </header>
     if @latest is some(latest) {
-      <Readout reading={latest}/>
+      <Readout reading={latest} shows_slopes={controls.shows_slopes}/>
       <Toolbar rate={latest.rate}/>
     }
     if @has_gpu == false {

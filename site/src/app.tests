@@ -196,6 +196,24 @@ test "a strike flashes where it hits, and leaves a bright crater" {
   expect weathered.b + 40 < color(tab, -15, -50).b < 240
 }
 
+test "the slope map shows the same ground as gentle at a slow spin, and steep at a fast one" {
+  set_time_limit(5m)
+  tab = open_moon()
+  tab.type("Spin", "0.3")
+  expect tab.count(css(".key")) == 0
+  tab.click("Slopes")
+  watch(tab, 0s)
+  expect tab.has_text(css(".key"), "Arrows point downhill.")
+  slow = color(tab, 100, 40)
+  expect slow.b > slow.r + 30
+
+  tab.type("Spin", "0.8")
+  watch(tab, 0s)
+  fast = color(tab, 95, 50)
+  expect fast.r > 180 and fast.r > fast.g + 50
+  expect (patch(tab, 95, 50) + patch(tab, 105, 60)).any(pixel => pixel.b > 200)
+}
+
 test "a new moon has the shape that's chosen" {
   set_time_limit(5m)
   tab = open_moon()

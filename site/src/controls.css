@@ -14,7 +14,7 @@
   background: #0a0d1ad0;
 }
 
-.spin { display: flex; align-items: center; gap: 0.6rem; margin: 0 0.5rem; }
+.spin, .switch { display: flex; align-items: center; gap: 0.6rem; margin: 0 0.5rem; }
 .spin input { width: 10rem; }
 
 .hint {

@@ -10,6 +10,7 @@ import ./world { Order }
 
 var orders: List<Order> = []
 var tool = Tool.scoop
+pub var shows_slopes = false
 
 // The pointer that's pressed. Any other finger is ignored until this one lifts.
 var pressed_id: Int? = none
@@ -37,7 +38,7 @@ pub fn release(event: PointerEvent) {
   @orders.push(:release)
 }
 
-type Key = choose(Tool) | clockwise | counterclockwise
+type Key = choose(Tool) | clockwise | counterclockwise | slopes
 
 const keys: List<shortcuts.Command<Key>> = [
   shortcuts.Command { id: :choose(:scoop), label: "Scoop", keys: "1" },
@@ -45,6 +46,7 @@ const keys: List<shortcuts.Command<Key>> = [
   shortcuts.Command { id: :choose(:strike), label: "Strike", keys: "3" },
   shortcuts.Command { id: :clockwise, label: "Spin more clockwise", keys: "right" },
   shortcuts.Command { id: :counterclockwise, label: "Spin more counterclockwise", keys: "left" },
+  shortcuts.Command { id: :slopes, label: "Show or hide the slopes", keys: "s" },
 ]
 
 var listener = shortcuts.Listener()
@@ -55,6 +57,7 @@ pub fn hear_key(event: KeyEvent) {
     :choose(chosen) => @tool = chosen
     :clockwise => @orders.push(:nudge_spin(0.02))
     :counterclockwise => @orders.push(:nudge_spin(-0.02))
+    :slopes => @shows_slopes = not @shows_slopes
   }
 }
 
@@ -88,6 +91,9 @@ pub view Toolbar(rate: F64) {
         value={rate}
         on.input={@orders.push(:set_spin(value))}
       />
+    </label>
+    <label class="switch">
+      <input type="checkbox" role="switch" checked={edit @shows_slopes}/>"Slopes"
     </label>
     <menus.Menu class="ghost">
       view label() { <Icon name={icons.sparkles}/> "New moon" }

@@ -30,6 +30,14 @@ dt { color: var(--tone, var(--muted-foreground)); font-size: inherit; }
 .shares span { background: var(--tone); }
 .total { margin-top: 0.3rem; padding-top: 0.3rem; border-top: 1px solid #fff3; }
 
+.key { margin-top: 0.8rem; color: var(--muted-foreground); font-size: 0.75rem; }
+.ramp {
+  display: flex;
+  justify-content: space-between;
+  padding: 9px 0 0.3rem;
+  background: linear-gradient(to right, #1b3a8c, #17948f, #e3b53a, #e5392d) top / 100% 6px no-repeat;
+}
+
 @media (max-width: 640px) {
   .readout { top: 3.2rem; right: 0.5rem; left: 0.5rem; width: auto; }
   .census { display: flex; justify-content: space-between; }

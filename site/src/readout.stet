@@ -1,7 +1,7 @@
 // The panel that shows the moon's day, and where its grains are.
 import ./reading { Reading, day_length }
 
-pub view Readout(reading: Reading) {
+pub view Readout(reading: Reading, shows_slopes: Bool) {
   census = reading.census
 
   <section class="readout" aria-label="The moon now">
@@ -24,7 +24,15 @@ pub view Readout(reading: Reading) {
         grains={census.on_moon + census.in_flight + census.escaped}
       />
     </dl>
+    if shows_slopes { <SlopeKey/> }
   </section>
+}
+
+view SlopeKey() {
+  <div class="key">
+    <div class="ramp"><span>"Level"</span><span>"15°"</span><span>"30°"</span></div>
+    <p>"Arrows point downhill. Past the dotted line, spin beats gravity."</p>
+  </div>
 }
 
 view Count(label: Str, grains: Int, ...div) {

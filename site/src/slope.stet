@@ -27,7 +27,7 @@ fn Vector.length_squared(self) -> Int {
   @dot(self)
 }
 
-fn Forces.down(self) -> Vector {
+pub fn Forces.down(self) -> Vector {
   Vector { x: @gravity.x + @spin.x, y: @gravity.y + @spin.y, z: @gravity.z + @spin.z }
 }
 
