@@ -51,7 +51,7 @@ task play {
 
     graphics.resize_to_display(canvas)
     scene.draw(world, canvas, controls.shows_slopes)
-    @latest = Reading.of(world.moon)
+    @latest = Reading.of(world)
   }
 }
 

@@ -214,6 +214,16 @@ test "the slope map shows the same ground as gentle at a slow spin, and steep at
   expect (patch(tab, 95, 50) + patch(tab, 105, 60)).any(pixel => pixel.b > 200)
 }
 
+test "the page tells of the season, until a person takes over" {
+  set_time_limit(5m)
+  tab = open_moon()
+  wait(3s)
+  expect tab.texts(css(".season")) == ["Sunlight is speeding it up."]
+  tab.press("right")
+  wait(200ms)
+  expect tab.count(css(".season")) == 0
+}
+
 test "a new moon has the shape that's chosen" {
   set_time_limit(5m)
   tab = open_moon()

@@ -9,7 +9,7 @@ import ./slope { Grip }
 const settled_grip = 235.0
 const loose_grip = 75.0
 const settling_seconds = 0.7
-const weathering_seconds = 22.0
+const weathering_seconds = 16.0
 pub const quake_speed = 45.0
 const quake_range = 110.0
 

@@ -12,10 +12,14 @@ import ./shapes { Shape }
 import ./slope { Forces }
 import ./spin { Spin }
 
-pub const step_seconds = 1.0 / 60.0
+pub const steps_per_second = 60
+pub const step_seconds = 1.0 / F64(steps_per_second)
 
 // A browser can move about this many flying grains in each frame.
 const crowded_sky = 20_000
+
+// The most cells that a grain rolls in the step in which it lands.
+const longest_roll = 12
 
 // `lately_slid` and `lately_shed` count grains, and forget them over about half a second.
 pub type Moon {
@@ -95,8 +99,9 @@ fn whole(acceleration: Vec3) -> slope.Vector {
   }
 }
 
-fn Moon.try_slide(edit self, cell: Cell) {
-  heading = @rubble.slide(cell, @forces_on(cell), @ground.grip(cell)) else return
+// Returns the cell that the pile's top grain has slid to, if it moved and is still on the moon.
+fn Moon.try_slide(edit self, cell: Cell) -> ignorable Cell? {
+  heading = try @rubble.slide(cell, @forces_on(cell), @ground.grip(cell))
   @ground.follow_slide(cell, heading)
   @lately_slid += 1.0
 
@@ -105,11 +110,11 @@ fn Moon.try_slide(edit self, cell: Cell) {
   (from, to) = (@place_of(cell), @place_of(next))
   @add_angular_momentum(@spin.rate * (from.length_squared() - to.length_squared()))
 
-  if @is_over_the_brink(next) {
-    onward = @spin.to_sky(to - from) + @dice.in_disc() * 1.1
-    @throw(next, Vec3.of(onward, @dice.between(-0.5, 0.5)))
-    @lately_shed += 1.0
-  }
+  if not @is_over_the_brink(next) { return next }
+  onward = @spin.to_sky(to - from) + @dice.in_disc() * 1.1
+  @throw(next, Vec3.of(onward, @dice.between(-0.5, 0.5)))
+  @lately_shed += 1.0
+  none
 }
 
 // Whether the grain that has just slid here is shed. It is if it has left the rim where spin beats
@@ -181,6 +186,10 @@ fn Moon.land(edit self, index: Size, cell: Cell) {
   @add_angular_momentum(at.cross(skid))
   @rubble.land(index, cell)
   @ground.cover(cell, 1.0)
+
+  // It rolls on at once if it can. If it waited for its turn, a downpour would build a spire.
+  var rolling = cell
+  for _ in 0..longest_roll { rolling = @try_slide(rolling) else return }
 }
 
 // While the sky is crowded, some grains that are well clear of the moon escape early.

@@ -2,6 +2,8 @@
 import math { tau }
 import ./moon { Moon }
 import ./rubble { Census }
+import ./seasons { Season }
+import ./world { World }
 
 pub table Mood | words: Str {
   resting      | "At rest"
@@ -10,10 +12,16 @@ pub table Mood | words: Str {
   gone         | "Nothing left"
 }
 
-pub data Reading { census: Census, rate: F64, mood: Mood }
+pub data Reading { census: Census, rate: F64, mood: Mood, season: Season? }
 
-pub fn Reading.of(body: Moon) -> Reading {
-  Reading { census: body.rubble.census(), rate: body.spin.rate, mood: mood_of(body) }
+pub fn Reading.of(world: World) -> Reading {
+  body = world.moon
+  Reading {
+    census: body.rubble.census(),
+    rate: body.spin.rate,
+    mood: mood_of(body),
+    season: world.season(),
+  }
 }
 
 fn mood_of(body: Moon) -> Mood {

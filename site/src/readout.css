@@ -30,7 +30,7 @@ dt { color: var(--tone, var(--muted-foreground)); font-size: inherit; }
 .shares span { background: var(--tone); }
 .total { margin-top: 0.3rem; padding-top: 0.3rem; border-top: 1px solid #fff3; }
 
-.key { margin-top: 0.8rem; color: var(--muted-foreground); font-size: 0.75rem; }
+.season, .key { margin-top: 0.6rem; color: var(--muted-foreground); font-size: 0.75rem; }
 .ramp {
   display: flex;
   justify-content: space-between;

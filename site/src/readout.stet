@@ -24,6 +24,7 @@ pub view Readout(reading: Reading, shows_slopes: Bool) {
         grains={census.on_moon + census.in_flight + census.escaped}
       />
     </dl>
+    if reading.season is some(season) { <p class="season">{season.words}</p> }
     if shows_slopes { <SlopeKey/> }
   </section>
 }

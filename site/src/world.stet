@@ -3,6 +3,7 @@ import ./geometry { Vec2 }
 import ./hand { Hand, Tool }
 import ./impact { Flash }
 import ./moon { Moon, step_seconds }
+import ./seasons { Season, Year }
 import ./shapes { Shape }
 
 // What a person asks for. A place is measured from the window's middle, and its nearest edge is 1
@@ -18,6 +19,10 @@ pub type Order =
 const close_view = 56.0
 const wide_view = 88.0
 
+// The seasons and the meteors wait for this long after a person does anything.
+const patience_seconds = 25.0
+const seconds_between_meteors = 18.0
+
 // `view_radius` is how many cells there are from the middle of the window to its nearest edge.
 pub type World {
   pub readonly moon: Moon,
@@ -25,11 +30,14 @@ pub type World {
   pub readonly flashes: List<Flash> = [],
   pub readonly view_radius: F64 = close_view,
   pub readonly time: F64 = 0.0,
+  year: Year = Year(),
+  nature_resumes_at: F64 = 2.0,
 }
 
 pub fn World.new(shape: Shape, seed: u16) -> World { World { moon: Moon(shape, shape.spin, seed) } }
 
 pub fn World.obey(edit self, order: Order) {
+  @nature_resumes_at = @time + patience_seconds
   match order {
     :press(at, tool) => @press(at * @view_radius, tool)
     :move(to) => if edit @hand is some(held) { held.move(edit @moon, to * @view_radius) }
@@ -56,9 +64,23 @@ fn World.strike(edit self, at: Vec2, radius: F64) {
 pub fn World.step(edit self) {
   @time += step_seconds
   if edit @hand is some(held) { held.step(edit @moon) } else { @frame_the_view() }
+  if @season() is not none { @let_nature_work() }
   @moon.step()
   for edit flash in @flashes { flash.age += step_seconds }
   @flashes.retain(flash => flash.age < impact.flash_seconds)
+}
+
+// This is none while a person is at work on the moon.
+pub fn World.season(self) -> Season? {
+  if @hand is none and @time >= @nature_resumes_at { @year.season } else { none }
+}
+
+fn World.let_nature_work(edit self) {
+  @year.step(edit @moon)
+  if @moon.dice.roll() < step_seconds / seconds_between_meteors {
+    at = @moon.dice.in_disc() * (@moon.mass.reach * 0.7)
+    @strike(at, @moon.dice.between(3.0, 6.5))
+  }
 }
 
 // The view draws back to take in flying gravel, or a moon that has grown long.

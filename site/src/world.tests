@@ -31,3 +31,22 @@ test "the view draws back while gravel is flying" {
   run(edit world, 5)
   expect close_view + 15.0 < world.view_radius <= wide_view
 }
+
+test "the seasons wait while a person works, and then go on" {
+  var world = World(:ball, 1)
+  world.obey(:set_spin(0.2))
+  run(edit world, 24)
+  expect world.season() is none and (world.moon.spin.rate - 0.2).abs() < 0.005
+  run(edit world, 3)
+  expect world.season() == some(:quickening) and world.moon.spin.rate > 0.22
+}
+
+test "a moon that's left alone sheds gravel, and gets it back within the year" {
+  set_time_limit(5m)
+  var world = World(:potato, 1)
+  before = world.moon.mass.grains
+  run(edit world, 30)
+  expect world.moon.mass.grains < before - 20_000
+  run(edit world, 50)
+  expect world.moon.mass.grains > before
+}

@@ -1,0 +1,29 @@
+import ./helpers { run }
+
+test "sunlight speeds a spin in either direction, and later slows it" {
+  sign = each(1.0, -1.0)
+  var body = Moon(:ball, 0.2 * sign), year = Year()
+  while year.season is :quickening { year.step(edit body) }
+  expect (body.spin.rate * sign - 0.525).abs() < 0.001
+  while year.season is :slowing { year.step(edit body) }
+  expect (body.spin.rate * sign - 0.218).abs() < 0.001
+}
+
+test "a clump of escaped gravel lands on the moon" {
+  var body = Moon(:peanut, 0.2)
+  before = body.mass.grains
+  send_clump(edit body)
+  expect body.rubble.flying.size == largest_clump
+  run(edit body, 8)
+  expect body.mass.grains > before + 2500
+}
+
+test "a dense clump spreads out as it lands, and builds no spire" {
+  var body = Moon(:ball, 0.2)
+  tallest = body.rubble.piles.max() else 0
+  for _ in 0..4 { send_clump(edit body) }
+  for _ in 0..360 {
+    body.step()
+    expect body.rubble.piles.all(pile => pile < tallest + 30)
+  }
+}
