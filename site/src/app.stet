@@ -9,6 +9,9 @@ import ./reading { Reading }
 import ./readout { Readout }
 import ./world { World }
 
+// Numbers that changed at every frame would be no easier to read, and would cost a layout each.
+const reading_ms = 60.0
+
 var screen: HTMLCanvasElement? = none
 var has_gpu: Bool? = none
 var latest: Reading? = none
@@ -32,6 +35,7 @@ task play {
 
   var world = World(:potato, 1), scene = Scene()
   var last_frame = await Window.next_frame(), unspent = step_seconds / 4.0
+  var last_reading = last_frame - reading_ms
   loop {
     now = await Window.next_frame()
     elapsed = (now - replace(edit last_frame, now)) / 1000.0
@@ -51,7 +55,7 @@ task play {
 
     graphics.resize_to_display(canvas)
     scene.draw(world, canvas, controls.shows_slopes)
-    @latest = Reading.of(world)
+    if now - last_reading >= reading_ms { (@latest, last_reading) = (Reading.of(world), now) }
   }
 }
 

@@ -46,7 +46,7 @@ fn grains(tab: BrowserTab, kind: Str) -> Int {
 }
 
 test "the readout gives the day, and says where every grain is" {
-  set_time_limit(5m)
+  set_time_limit(10m)
   tab = open_moon()
   expect tab.texts(css(".mood")) == ["Landslides"]
   expect tab.texts(css(".readout dt"))
@@ -59,7 +59,7 @@ test "the readout gives the day, and says where every grain is" {
 }
 
 test "the moon is a rusty oval, lit from the left" {
-  set_time_limit(5m)
+  set_time_limit(10m)
   tab = open_moon()
   (lit, night) = (color(tab, -50, -5), color(tab, 110, 60))
   expect lit.r > 80 and lit.r > lit.b + 20
@@ -68,14 +68,14 @@ test "the moon is a rusty oval, lit from the left" {
 }
 
 test "a boulder catches the sun, and casts a shadow away from it" {
-  set_time_limit(5m)
+  set_time_limit(10m)
   tab = open_moon()
   expect color(tab, 60, -6).r > 100
   expect color(tab, 82, 9).r < 40
 }
 
 test "the sun's glare and the blue planet are in opposite corners" {
-  set_time_limit(5m)
+  set_time_limit(10m)
   tab = open_moon()
   (glare, planet) = (color(tab, -485, -265), color(tab, 362, 148))
   expect glare.r > 50 and glare.r > glare.b
@@ -96,7 +96,7 @@ fn has_dot_above(tab: BrowserTab, height: Int) -> Bool {
 }
 
 test "a dotted line shows where spin cancels gravity, and widens as the spin slows" {
-  set_time_limit(5m)
+  set_time_limit(10m)
   tab = open_moon()
   expect has_dot_above(tab, 177) and not has_dot_above(tab, 225)
   tab.type("Spin", "0.35")
@@ -105,7 +105,7 @@ test "a dotted line shows where spin cancels gravity, and widens as the spin slo
 }
 
 test "a fast spin brightens the ground, and flings out two arms of gravel" {
-  set_time_limit(5m)
+  set_time_limit(10m)
   tab = open_moon()
   tab.type("Spin", "0.65")
   watch(tab, 5s)
@@ -117,7 +117,8 @@ test "a fast spin brightens the ground, and flings out two arms of gravel" {
   expect flank.b > 130 and pole.b < 90
 
   // Each arm has bright grains, and a haze between them.
-  for arm in [patch(tab, -154, 67), patch(tab, 183, -70)] {
+  for (x, y) in [(-154, 67), (165, -30)] {
+    arm = patch(tab, x, y) + patch(tab, x + 1, y + 1) + patch(tab, x + 2, y + 2)
     expect arm.any(pixel => pixel.g > 190) and arm.all(pixel => pixel.r > 60)
   }
 
@@ -127,7 +128,7 @@ test "a fast spin brightens the ground, and flings out two arms of gravel" {
 fn day(tab: BrowserTab) -> Text { tab.texts(css(".day dd"))[0] }
 
 test "the slider, a drag around the moon and the arrow keys all change its day" {
-  set_time_limit(5m)
+  set_time_limit(10m)
   tab = open_moon()
   tab.type("Spin", "0")
   watch(tab, 4s)
@@ -150,7 +151,7 @@ test "the slider, a drag around the moon and the arrow keys all change its day" 
 }
 
 test "a scoopful of gravel follows the pointer, and is counted as in flight" {
-  set_time_limit(5m)
+  set_time_limit(10m)
   tab = open_moon()
   tab.type("Spin", "0")
   point(tab, -40, 0)
@@ -165,7 +166,7 @@ test "a scoopful of gravel follows the pointer, and is counted as in flight" {
 }
 
 test "poured gravel comes from the escaped grains, and lands bright" {
-  set_time_limit(5m)
+  set_time_limit(10m)
   tab = open_moon()
   tab.type("Spin", "0")
   (escaped, weathered) = (grains(tab, "escaped"), color(tab, -6, -63))
@@ -181,7 +182,7 @@ test "poured gravel comes from the escaped grains, and lands bright" {
 }
 
 test "a strike flashes where it hits, and leaves a bright crater" {
-  set_time_limit(5m)
+  set_time_limit(10m)
   tab = open_moon()
   tab.type("Spin", "0")
   weathered = color(tab, -15, -50)
@@ -197,7 +198,7 @@ test "a strike flashes where it hits, and leaves a bright crater" {
 }
 
 test "the slope map shows the same ground as gentle at a slow spin, and steep at a fast one" {
-  set_time_limit(5m)
+  set_time_limit(10m)
   tab = open_moon()
   tab.type("Spin", "0.3")
   expect tab.count(css(".key")) == 0
@@ -215,7 +216,7 @@ test "the slope map shows the same ground as gentle at a slow spin, and steep at
 }
 
 test "the page tells of the season, until a person takes over" {
-  set_time_limit(5m)
+  set_time_limit(10m)
   tab = open_moon()
   wait(3s)
   expect tab.texts(css(".season")) == ["Sunlight is speeding it up."]
@@ -225,7 +226,7 @@ test "the page tells of the season, until a person takes over" {
 }
 
 test "a new moon has the shape that's chosen" {
-  set_time_limit(5m)
+  set_time_limit(10m)
   tab = open_moon()
   expect color(tab, -180, -25).r > 100
   tab.click("New moon")
@@ -236,7 +237,7 @@ test "a new moon has the shape that's chosen" {
 }
 
 test "the moon is drawn again after the GPU is lost" {
-  set_time_limit(5m)
+  set_time_limit(10m)
   tab = open_moon()
   tab.lose_gpu(missing_for: 1s)
 

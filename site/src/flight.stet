@@ -3,8 +3,8 @@ import ./geometry { Vec3, vec3 }
 import ./gravity { Field }
 import ./grid { Cell }
 import ./mass { Mass }
-import ./rubble { Grain }
 import ./spin { Spin }
+import ./swarm { Grain }
 
 // A grain that gets this far from the moon has escaped.
 pub const escape_distance = 170.0
@@ -23,7 +23,8 @@ pub fn fall(edit grain: Grain, field: Field, turning: Spin, seconds: F64) {
 
 // The cell whose pile this grain has run into, on either side of the equator.
 pub fn pile_hit(grain: Grain, piles: [Size], heap: Mass, turning: Spin) -> Cell? {
-  if grain.is_held or grain.at.xy().length_squared() > (heap.reach + 1.0).powi(2) { return none }
+  bound = heap.reach + 1.0
+  if grain.is_held or grain.at.xy().length_squared() > bound * bound { return none }
   cell = grid.nearest(turning.to_moon(grain.at.xy()) + heap.center)
   if grain.at.z.abs() < mass.height(piles[cell]) { cell } else { none }
 }

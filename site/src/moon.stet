@@ -7,10 +7,11 @@ import ./gravity { Field }
 import ./grid { Cell }
 import ./ground { Ground }
 import ./mass { Mass }
-import ./rubble { Grain, Rubble }
+import ./rubble { Rubble }
 import ./shapes { Shape }
 import ./slope { Forces }
 import ./spin { Spin }
+import ./swarm { Grain }
 
 pub const steps_per_second = 60
 pub const step_seconds = 1.0 / F64(steps_per_second)
@@ -101,6 +102,10 @@ fn whole(acceleration: Vec3) -> slope.Vector {
 
 // Returns the cell that the pile's top grain has slid to, if it moved and is still on the moon.
 fn Moon.try_slide(edit self, cell: Cell) -> ignorable Cell? {
+  // The rule is applied to this pile's own forces and grip, and nothing is shed without a slide.
+  spec local = old slope.steepest(@rubble.piles, cell, @forces_on(cell))
+  claim if local.steepness <= old @ground.grip(cell) { @rubble.piles == old @rubble.piles }
+
   heading = try @rubble.slide(cell, @forces_on(cell), @ground.grip(cell))
   @ground.follow_slide(cell, heading)
   @lately_slid += 1.0
@@ -171,9 +176,10 @@ pub fn Moon.steer(edit self, change: fn(edit Grain)) { @rubble.steer(change) }
 fn Moon.fly(edit self) {
   @rubble.steer((edit grain) => flight.fall(edit grain, @field, @spin, step_seconds))
   for index in reverse 0..@rubble.flying.size {
-    if flight.pile_hit(@rubble.flying[index], @rubble.piles, @mass, @spin) is some(cell) {
+    grain = @rubble.flying.get(index)
+    if flight.pile_hit(grain, @rubble.piles, @mass, @spin) is some(cell) {
       @land(index, cell)
-    } else if flight.is_adrift_beyond(@rubble.flying[index], flight.escape_distance) {
+    } else if flight.is_adrift_beyond(grain, flight.escape_distance) {
       @rubble.lose(index)
     }
   }
@@ -181,9 +187,9 @@ fn Moon.fly(edit self) {
 
 // A grain that lands drags the ground along with it.
 fn Moon.land(edit self, index: Size, cell: Cell) {
-  at = @rubble.flying[index].at.xy()
-  skid = @rubble.flying[index].velocity.xy() - @spin.ground_velocity(at)
-  @add_angular_momentum(at.cross(skid))
+  grain = @rubble.flying.get(index)
+  skid = grain.velocity.xy() - @spin.ground_velocity(grain.at.xy())
+  @add_angular_momentum(grain.at.xy().cross(skid))
   @rubble.land(index, cell)
   @ground.cover(cell, 1.0)
 
@@ -196,7 +202,9 @@ fn Moon.land(edit self, index: Size, cell: Cell) {
 fn Moon.thin_the_sky(edit self) {
   for _ in crowded_sky..@rubble.flying.size {
     index = @dice.below(@rubble.flying.size)
-    if flight.is_adrift_beyond(@rubble.flying[index], @mass.reach + 20.0) { @rubble.lose(index) }
+    if flight.is_adrift_beyond(@rubble.flying.get(index), @mass.reach + 20.0) {
+      @rubble.lose(index)
+    }
   }
 }
 

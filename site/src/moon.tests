@@ -1,4 +1,4 @@
-import ./helpers { moved, run }
+import ./helpers { grains_in, moved, run }
 
 test "a gently spinning moon comes to rest, and stays there" {
   var moon = Moon(:potato, 0.2)
@@ -19,7 +19,7 @@ test "a fast spin slides grains outward, which slows it and keeps its angular mo
 test "a spin just over the limit sheds gravel from the tips alone" {
   var moon = Moon(:peanut, 0.48)
   while moon.rubble.flying.size < 50 { moon.step() }
-  expect moon.rubble.flying.all(grain => moon.spin.to_moon(grain.at.xy()).x.abs() > 30.0)
+  expect grains_in(moon.rubble.flying).all(grain => moon.spin.to_moon(grain.at.xy()).x.abs() > 30.0)
 }
 
 test "a fast spin sheds a lot of gravel, and some of it escapes" {
@@ -57,7 +57,7 @@ test "a crowded sky is thinned, but not near the moon" {
 
   for _ in 0..20 { moon.step() }
   expect moon.rubble.flying.size == crowded_sky
-  expect moon.rubble.flying.count(grain => grain.at.x < 50.0) == 5000
+  expect grains_in(moon.rubble.flying).count(grain => grain.at.x < 50.0) == 5000
 }
 
 test "spin cancels gravity where Kepler's third law says that it should" {
@@ -67,4 +67,12 @@ test "spin cancels gravity where Kepler's third law says that it should" {
   found = ball.balance_distance(vec2(0, 1)) else 0.0
   expect (found - expected).abs() < 1.0
   expect Moon(:ball, 0.0).balance_distance(vec2(0, 1)) is none
+}
+
+test "spin pushes a resting grain straight out from the axis, by the square of the rate" {
+  ball = Moon(:ball, -0.5)
+  cell = grid.nearest(ball.mass.center + vec2(0, 20))
+  forces = ball.forces_on(cell)
+  expect (forces.spin.y - 250).abs() <= 7 and forces.spin.x.abs() <= 7 and forces.spin.z == 0
+  expect forces.gravity.y < -400 and forces.gravity.z < -300
 }

@@ -3,19 +3,15 @@
 //
 // The moon is seen from above its pole. Each cell holds a pile of grains that stands on the plane
 // of the equator, and the far half of the moon is taken to mirror the near one.
-import ./geometry { Vec3 }
 import ./grid { Cell, Heading }
 import ./slope { Forces, Grip }
+import ./swarm { Grain, Swarm }
 
 pub const total = 300_000
 
-// A grain in flight. It's placed against the stars, which don't turn, with the moon's center at 0.
-// `look` is a number from 0 to 1 that sets it apart from the others. One in a scoop `is_held`.
-pub data Grain { at: Vec3, velocity: Vec3, look: F64 = 0.5, is_held: Bool = false }
-
 pub type Rubble {
   pub readonly piles: List<Size>,
-  pub readonly flying: List<Grain>,
+  pub readonly flying: Swarm,
   pub readonly escaped: Size,
 } where piles.size == grid.cell_count
   claim @piles.sum() + @flying.size + @escaped == total
@@ -24,7 +20,7 @@ pub data Census { on_moon: Int, in_flight: Int, escaped: Int }
 
 // Heaps up the piles that are wanted, for as long as the grains last. The rest start as escaped.
 pub fn Rubble.new(wanted: fn(Cell) -> Size) -> Rubble {
-  var rubble = Rubble { piles: List.filled(grid.cell_count, 0), flying: [], escaped: total }
+  var rubble = Rubble { piles: List.filled(grid.cell_count, 0), flying: Swarm(), escaped: total }
   for cell in 0..grid.cell_count { rubble.gather(cell, wanted(cell)) }
   rubble
 }
@@ -88,7 +84,11 @@ pub fn Rubble.launch(edit self, cell: Cell, grain: Grain) {
 pub fn Rubble.steer(edit self, change: fn(edit Grain)) {
   claim @piles == old @piles and @escaped == old @escaped
 
-  for edit grain in @flying { change(edit grain) }
+  for index in 0..@flying.size {
+    var grain = @flying.get(index)
+    change(edit grain)
+    @flying.set(index, grain)
+  }
 }
 
 // Puts a flying grain on top of a pile. The last grain in flight takes over its index.
@@ -97,7 +97,7 @@ pub fn Rubble.land(edit self, index: Size, cell: Cell) {
   claim @piles[cell] == old @piles[cell] + 1 and @escaped == old @escaped
   claim every other: Cell { other == cell or @piles[other] == (old @piles)[other] }
 
-  _ = @flying.swap_remove(index)
+  @flying.swap_remove(index)
   @piles[cell] += 1
 }
 
@@ -106,7 +106,7 @@ pub fn Rubble.lose(edit self, index: Size) {
   require index < @flying.size
   claim @escaped == old @escaped + 1 and @piles == old @piles
 
-  _ = @flying.swap_remove(index)
+  @flying.swap_remove(index)
   @escaped += 1
 }
 

@@ -1,3 +1,5 @@
+import ./geometry { Vec3 }
+
 const grain = Grain { at: Vec3.zero(), velocity: Vec3.zero() }
 
 fn one_pile(count: Size) -> Rubble {

@@ -50,3 +50,26 @@ test "a moon that's left alone sheds gravel, and gets it back within the year" {
   run(edit world, 50)
   expect world.moon.mass.grains > before
 }
+
+type Play = press(x: i8, y: i8, Tool) | move(x: i8, y: i8) | release | spin(i8)
+
+fn place(x: i8, y: i8) -> Vec2 { vec2(F64(x), F64(y)) / 40.0 }
+
+test "no play loses a grain, or makes a number that isn't one" (plays: [Play; 6]) {
+  set_time_limit(5m)
+  var world = World(:clover, 1)
+  for play in plays {
+    world.obey(match play {
+      :press(x, y, tool) => :press(place(x, y) / 4.0, tool)
+      :move(x, y) => :move(place(x, y))
+      :release => :release
+      :spin(rate) => :set_spin(F64(rate) / 100.0)
+    })
+
+    for _ in 0..3 { world.step() }
+  }
+
+  heap = world.moon.rubble
+  expect heap.piles.sum() + heap.flying.size + heap.escaped == 300_000
+  expect world.moon.spin.rate.abs() <= 0.9 and heap.flying.numbers.all(number => number.is_finite())
+}

@@ -1,9 +1,12 @@
 // Draws the grains in flight, and the haze of sunlit dust around them.
 import gpu
 import graphics { Frame, RenderPass, Texture }
-import shading { Quad, Rgb, Vec2, Vec3, fract, rgb, saturate, sin, smoothstep, transparent }
+import shading {
+  Quad, Rgb, Vec2, Vec3, fract, rgb, saturate, sin, smoothstep, transparent, vec2, vec3,
+}
 import ../flight
 import ../moon { Moon }
+import ../swarm { Swarm }
 import ./lens { Lens }
 import ./light
 import ./relief { Relief }
@@ -18,10 +21,7 @@ const haze_pixels = 256
 const haze_radius = 6.0
 
 pub fn Gravel.new(edit frame: Frame, moon: Moon, lens: Lens) -> Gravel {
-  specks = gpu.Buffer.of(moon.rubble.flying.map(grain => {
-    Speck { at: grain.at.to_f32(), velocity: grain.velocity.xy().to_f32(), look: F32(grain.look) }
-  }))
-
+  specks = unpack(moon.rubble.flying)
   haze = frame.render_to_texture(haze_pixels, haze_pixels, transparent, (edit pass) => {
     pass.camera = lens.camera
     pass.draw_quads(
@@ -36,6 +36,19 @@ pub fn Gravel.new(edit frame: Frame, moon: Moon, lens: Lens) -> Gravel {
   })
 
   Gravel { specks, haze }
+}
+
+// The swarm's numbers are sent as they are, and the GPU unpacks them.
+fn unpack(flying: Swarm) -> gpu.Buffer<Speck> {
+  numbers = gpu.Buffer.of(flying.numbers)
+  gpu.Buffer.filled_by(flying.size, index => {
+    grain = numbers.items()[index * swarm.stride..]
+    Speck {
+      at: vec3(grain[0], grain[1], grain[2]),
+      velocity: vec2(grain[3], grain[4]),
+      look: grain[6],
+    }
+  })
 }
 
 // A grain fades as it nears escape, so that none is seen to vanish.

@@ -1,0 +1,54 @@
+// A list of flying grains, packed as plain numbers. In a browser a list of records is scattered
+// through memory, and moving and drawing 20,000 of those took most of a frame.
+import ./geometry { Vec3, vec3 }
+
+// A grain in flight. It's placed against the stars, which don't turn, with the moon's center at 0.
+// `look` is a number from 0 to 1 that sets it apart from the others. One in a scoop `is_held`.
+pub data Grain { at: Vec3, velocity: Vec3, look: F64 = 0.5, is_held: Bool = false }
+
+// Each grain takes this many numbers, in the order of Grain's fields.
+pub const stride = 8
+
+pub type Swarm { pub readonly size: Size = 0, pub readonly numbers: List<F32> = [] }
+  claim @numbers.size == @size * stride
+
+pub fn Swarm.new() -> Swarm { Swarm {} }
+
+pub fn Swarm.is_empty(self) -> Bool { @size == 0 }
+
+pub fn Swarm.get(self, index: Size) -> Grain {
+  first = index * stride
+  Grain {
+    at: vec3(@numbers[first], @numbers[first + 1], @numbers[first + 2]),
+    velocity: vec3(@numbers[first + 3], @numbers[first + 4], @numbers[first + 5]),
+    look: @numbers[first + 6],
+    is_held: @numbers[first + 7] > 0,
+  }
+}
+
+pub fn Swarm.set(edit self, index: Size, grain: Grain) {
+  first = index * stride
+  @numbers[first] = F32(grain.at.x)
+  @numbers[first + 1] = F32(grain.at.y)
+  @numbers[first + 2] = F32(grain.at.z)
+  @numbers[first + 3] = F32(grain.velocity.x)
+  @numbers[first + 4] = F32(grain.velocity.y)
+  @numbers[first + 5] = F32(grain.velocity.z)
+  @numbers[first + 6] = F32(grain.look)
+  @numbers[first + 7] = if grain.is_held { 1 } else { 0 }
+}
+
+pub fn Swarm.push(edit self, grain: Grain) {
+  @numbers.grow_by(stride, 0)
+  @size += 1
+  @set(@size - 1, grain)
+}
+
+// The last grain takes over the index of the one that's removed.
+pub fn Swarm.swap_remove(edit self, index: Size) {
+  require index < @size
+
+  @set(index, @get(@size - 1))
+  @size -= 1
+  @numbers.truncate(@size * stride)
+}
