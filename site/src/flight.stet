@@ -12,6 +12,8 @@ pub const escape_distance = 170.0
 // Sunlight presses on loose gravel, and blows it out into a tail.
 const sun_push = vec3(0.3, 0.175, 0.0)
 
+const seed_radius = 6.0
+
 pub fn fall(edit grain: Grain, field: Field, turning: Spin, seconds: F64) {
   if not grain.is_held {
     pull = field.at(Vec3.of(turning.to_moon(grain.at.xy()), grain.at.z))
@@ -23,10 +25,14 @@ pub fn fall(edit grain: Grain, field: Field, turning: Spin, seconds: F64) {
 
 // The cell whose pile this grain has run into, on either side of the equator.
 pub fn pile_hit(grain: Grain, piles: [Size], heap: Mass, turning: Spin) -> Cell? {
+  if grain.is_held { return none }
+
+  // With no moon left to land on, grains that meet at the middle clump together and seed a new one.
+  is_seed = heap.is_spent() and grain.at.length() < seed_radius
   bound = heap.reach + 1.0
-  if grain.is_held or grain.at.xy().length_squared() > bound * bound { return none }
+  if not is_seed and grain.at.xy().length_squared() > bound * bound { return none }
   cell = grid.nearest(turning.to_moon(grain.at.xy()) + heap.center)
-  if grain.at.z.abs() < mass.height(piles[cell]) { cell } else { none }
+  if is_seed or grain.at.z.abs() < mass.height(piles[cell]) { cell } else { none }
 }
 
 pub fn is_adrift_beyond(grain: Grain, distance: F64) -> Bool {

@@ -116,6 +116,6 @@ fn Hand.pour(self, edit body: Moon) {
   drift = ground.normalize_or_zero() * min(ground.length(), (pull.length() * @at.length()).sqrt())
   for _ in 0..pouring_rate {
     spread = body.dice.in_disc()
-    body.recall(spout + Vec3.of(spread * 3.0, 0.0), Vec3.of(drift + spread * 1.5, 0.0))
+    body.recall(spout + Vec3.of(spread * 3.0, 0.0), Vec3.of(drift + spread * 1.5, -4.0))
   }
 }

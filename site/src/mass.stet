@@ -30,5 +30,8 @@ pub fn Mass.of(piles: [Size], near: Vec2) -> Mass {
   Mass { cells, grains, center, inertia, reach: reach_squared.sqrt() }
 }
 
+// So few grains don't make a moon.
+pub fn Mass.is_spent(self) -> Bool { @grains < 500 }
+
 // How tall a pile is, in cells.
 pub fn height(pile: Size) -> F64 { F64(pile) / F64(grains_per_cell) }

@@ -63,6 +63,9 @@ pub fn Moon.step(edit self) {
   @field.refresh_row(@rubble.piles, @mass)
   @ground.age(@mass.cells, step_seconds)
   @ground.spread_quakes(@mass.cells, step_seconds)
+
+  // The spin goes with the moon, or it would fling off the first grains of the next one.
+  if @mass.is_spent() { @spin.set_rate(0.0) }
 }
 
 // Where a cell is, measured from the spin axis.
@@ -208,8 +211,9 @@ fn Moon.thin_the_sky(edit self) {
   }
 }
 
-// A moon of a few grains has almost no inertia, and each one that moved would send it reeling.
-const least_inertia = 100_000.0
+// A tiny moon has so little inertia that each clump which landed would spin it apart again. So none
+// counts as easier to turn than about a fifth of a whole one.
+const least_inertia = 20_000_000.0
 
 fn Moon.add_angular_momentum(edit self, amount: F64) {
   @spin.set_rate(@spin.rate + amount / max(@mass.inertia, least_inertia))

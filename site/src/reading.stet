@@ -9,7 +9,7 @@ pub table Mood | words: Str {
   resting      | "At rest"
   sliding      | "Landslides"
   shedding     | "Shedding gravel"
-  gone         | "Nothing left"
+  gone         | "No moon left"
 }
 
 pub data Reading { census: Census, rate: F64, mood: Mood, season: Season? }
@@ -25,7 +25,7 @@ pub fn Reading.of(world: World) -> Reading {
 }
 
 fn mood_of(body: Moon) -> Mood {
-  if body.mass.grains == 0 { return :gone }
+  if body.mass.is_spent() { return :gone }
   if body.lately_shed > 10.0 { return :shedding }
   if body.lately_slid > 10.0 { :sliding } else { :resting }
 }

@@ -68,17 +68,25 @@ pub fn step_toward(piles: [Size], cell: Cell, heading: Heading) -> Vector {
   }
 }
 
+// The slope down to a neighbor. Where the ground drops away, a grain can also be pulled straight
+// out over the edge, and the steeper way counts. Without that, a cliff would cling on at any spin.
+fn slope_of(forces: Forces, step: Vector) -> Int {
+  if forces.down().dot(step) <= 0 { return 0 }
+  over_edge = if step.z < 0 { steepness(forces, Vector { ..step, z: 0 }) } else { 0 }
+  max(steepness(forces, step), over_edge)
+}
+
 // The local slope, which is that of the steepest step to a neighbor.
 pub fn steepest(piles: [Size], cell: Cell, forces: Forces) -> Descent {
   require piles.size == grid.cell_count
-  claim result.steepness == steepness(forces, step_toward(piles, cell, result.heading))
+  claim result.steepness == slope_of(forces, step_toward(piles, cell, result.heading))
   claim every heading: Heading {
-    steepness(forces, step_toward(piles, cell, heading)) <= result.steepness
+    slope_of(forces, step_toward(piles, cell, heading)) <= result.steepness
   }
 
   var best = Descent { heading: :east, steepness: -1 }
   for heading in Heading.all {
-    found = steepness(forces, step_toward(piles, cell, heading))
+    found = slope_of(forces, step_toward(piles, cell, heading))
     if found > best.steepness { best = Descent { heading, steepness: found } }
   }
 

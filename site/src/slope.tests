@@ -20,6 +20,13 @@ test "nothing is downhill where spin cancels gravity" {
   expect steepness(weightless, Vector { x: 6, y: 0, z: -50 }) == 0
 }
 
+test "a cliff is level if gravity holds it in, and sheer if spin pulls it out" {
+  cliff = Vector { x: 6, y: 0, z: -120 }
+  held = Forces { gravity: Vector { x: -100, y: 0, z: 0 }, spin: nothing }
+  expect slope_of(held, cliff) == 0
+  expect slope_of(Forces { ..held, spin: Vector { x: 150, y: 0, z: 0 } }, cliff) == sheer
+}
+
 fn whole(parts: (i8, i8, i8)) -> Vector { Vector { x: parts.0, y: parts.1, z: parts.2 } }
 
 test "steepness agrees with trigonometry" (gravity: (i8, i8, i8), spin: (i8, i8, i8), rise: i8) {

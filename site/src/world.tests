@@ -51,6 +51,24 @@ test "a moon that's left alone sheds gravel, and gets it back within the year" {
   expect world.moon.mass.grains > before
 }
 
+test "a moon can be spun to nothing, and then poured or rained back" {
+  set_time_limit(10m)
+  var world = World(:peanut, 1)
+  while not world.moon.mass.is_spent() and world.time < 300.0 {
+    world.obey(:set_spin(0.9))
+    world.step()
+  }
+
+  expect world.moon.mass.is_spent()
+  var left_alone = copy world
+  run(edit left_alone, 100)
+  expect left_alone.moon.mass.grains > 10_000
+
+  world.obey(:press(vec2(0, 0), :pour))
+  run(edit world, 10)
+  expect world.moon.mass.grains > 10_000
+}
+
 type Play = press(x: i8, y: i8, Tool) | move(x: i8, y: i8) | release | spin(i8)
 
 fn place(x: i8, y: i8) -> Vec2 { vec2(F64(x), F64(y)) / 40.0 }
