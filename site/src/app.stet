@@ -47,7 +47,7 @@ task play {
     for order in controls.take_orders() { world.obey(order) }
 
     // Steps are all the same length. A hidden tab gets no frames, so the gap is limited.
-    unspent = min(unspent + elapsed, 4.25 * step_seconds)
+    if not controls.is_paused { unspent = min(unspent + elapsed, 4.25 * step_seconds) }
     while unspent >= step_seconds {
       world.step()
       unspent -= step_seconds

@@ -225,6 +225,42 @@ test "the page tells of the season, until a person takes over" {
   expect tab.count(css(".season")) == 0
 }
 
+test "a pause holds the grains still, and play lets them go" {
+  set_time_limit(10m)
+  tab = open_moon()
+  tab.press("p")
+  tab.type("Spin", "0.8")
+  wait(1s)
+  expect grains(tab, "in-flight") == 0
+  tab.click("Play")
+  wait(1s)
+  expect grains(tab, "in-flight") > 500
+}
+
+test "the about box explains the moon, and lists the keys" {
+  set_time_limit(10m)
+  tab = open_moon()
+  tab.click("About")
+  expect tab.is_visible("Which way is down?") and tab.is_visible("Pause or play")
+  tab.click("Close")
+  expect not tab.is_visible("Which way is down?")
+}
+
+test "on a phone the panels leave the moon clear, and a second finger doesn't drop the scoop" {
+  set_time_limit(10m)
+  tab = open_moon()
+  tab.resize(390, 780)
+  (panel, toolbar) = (tab.bounding_box(css(".readout")), tab.bounding_box(css(".toolbar")))
+  expect panel.y + panel.height < 240.0 and toolbar.y > 600.0
+  expect toolbar.x >= 0.0 and toolbar.x + toolbar.width <= 390.0
+
+  tab.finger_down(css("canvas"), 195.0, 390.0)
+  tab.finger_down(css("canvas"), 30.0, 300.0, finger: 2)
+  tab.finger_up(finger: 2)
+  wait(2s)
+  expect grains(tab, "in-flight") >= 14_000
+}
+
 test "a new moon has the shape that's chosen" {
   set_time_limit(10m)
   tab = open_moon()

@@ -2,6 +2,8 @@
 import icons { Icon }
 import widgets/menus
 import widgets/shortcuts
+import widgets/tooltips
+import ./about { About }
 import ./geometry { Vec2, vec2 }
 import ./hand { Tool }
 import ./shapes { Shape }
@@ -11,6 +13,7 @@ import ./world { Order }
 var orders: List<Order> = []
 var tool = Tool.scoop
 pub var shows_slopes = false
+pub var is_paused = false
 
 // The pointer that's pressed. Any other finger is ignored until this one lifts.
 var pressed_id: Int? = none
@@ -24,7 +27,7 @@ fn place_of(event: PointerEvent) -> Vec2 {
 
 pub fn press(event: PointerEvent) {
   if event.button != 0 or @pressed_id is not none { return }
-  @pressed_id = event.id
+  (@pressed_id, @is_paused) = (event.id, false)
   @orders.push(:press(place_of(event), @tool))
 }
 
@@ -38,7 +41,7 @@ pub fn release(event: PointerEvent) {
   @orders.push(:release)
 }
 
-type Key = choose(Tool) | clockwise | counterclockwise | slopes
+type Key = choose(Tool) | clockwise | counterclockwise | slopes | pause
 
 const keys: List<shortcuts.Command<Key>> = [
   shortcuts.Command { id: :choose(:scoop), label: "Scoop", keys: "1" },
@@ -47,6 +50,7 @@ const keys: List<shortcuts.Command<Key>> = [
   shortcuts.Command { id: :clockwise, label: "Spin more clockwise", keys: "right" },
   shortcuts.Command { id: :counterclockwise, label: "Spin more counterclockwise", keys: "left" },
   shortcuts.Command { id: :slopes, label: "Show or hide the slopes", keys: "s" },
+  shortcuts.Command { id: :pause, label: "Pause or play", keys: "p" },
 ]
 
 var listener = shortcuts.Listener()
@@ -58,6 +62,7 @@ pub fn hear_key(event: KeyEvent) {
     :clockwise => @orders.push(:nudge_spin(0.02))
     :counterclockwise => @orders.push(:nudge_spin(-0.02))
     :slopes => @shows_slopes = not @shows_slopes
+    :pause => @is_paused = not @is_paused
   }
 }
 
@@ -101,5 +106,32 @@ pub view Toolbar(rate: F64) {
         <menus.MenuItem on.click={start_over(shape)}>{shape.label}</menus.MenuItem>
       }
     </menus.Menu>
+    <PauseButton/>
+    <AboutButton/>
+    <tooltips.Tooltips/>
   </div>
+}
+
+view PauseButton() {
+  label = if @is_paused { "Play" } else { "Pause" }
+
+  <button
+    class="ghost icon"
+    aria-label={label}
+    data-tip={label}
+    on.click={@is_paused = not @is_paused}
+  >
+    <Icon name={if @is_paused { icons.play } else { icons.pause }}/>
+  </button>
+}
+
+view AboutButton() {
+  var is_open = false
+
+  <button class="ghost icon" aria-label="About" data-tip="About" on.click={@is_open = true}>
+    <Icon name={icons.info}/>
+  </button>
+  if @is_open {
+    <About on.close={@is_open = false}><shortcuts.Sheet commands={keys}/></About>
+  }
 }

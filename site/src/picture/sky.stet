@@ -19,8 +19,10 @@ pub fn paint(width: Extent, height: Extent) -> Texture {
     (edit pass) => {
       pass.fill(pixel => {
         place = (pixel.uv * 2 - 1) * corner
-        space = galaxy(place) + stars(place, 9, pixel_size) + stars(place, 37, pixel_size) * 0.07
-        from_planet = (place - corner + vec2(0.42, 0.4)) / planet_radius
+        space = galaxy(place)
+          + stars(place, 9, pixel_size)
+          + stars(place, 37, pixel_size) * min(0.00015 / pixel_size, 0.07)
+        from_planet = (place - vec2(corner.x - 0.42, 0.35 + corner.y * 0.25)) / planet_radius
         light.expose(
           with_planet(space, from_planet, pixel_size / planet_radius) + glare(place, corner)
         )
