@@ -44,7 +44,8 @@ task play {
       continue
     }
 
-    for order in controls.take_orders() { world.obey(order) }
+    orders = controls.take_orders()
+    for order in orders { world.obey(order) }
 
     // Steps are all the same length. A hidden tab gets no frames, so the gap is limited.
     if not controls.is_paused { unspent = min(unspent + elapsed, 4.25 * step_seconds) }
@@ -55,7 +56,9 @@ task play {
 
     graphics.resize_to_display(canvas)
     scene.draw(world, canvas, controls.shows_slopes)
-    if now - last_reading >= reading_ms { (@latest, last_reading) = (Reading.of(world), now) }
+    if not orders.is_empty() or now - last_reading >= reading_ms {
+      (@latest, last_reading) = (Reading.of(world), now)
+    }
   }
 }
 
@@ -76,7 +79,7 @@ view Page() {
     </header>
     if @latest is some(latest) {
       <Readout reading={latest} shows_slopes={controls.shows_slopes}/>
-      <Toolbar rate={latest.rate}/>
+      <Toolbar rate={latest.rate} can_pour={latest.census.escaped > 0}/>
     }
     if @has_gpu == false {
       <p class="no-gpu">"This page needs a browser with WebGPU."</p>

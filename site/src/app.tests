@@ -179,6 +179,10 @@ test "poured gravel comes from the escaped grains, and lands bright" {
   watch(tab, 2s)
   expect grains(tab, "escaped") < escaped - 2500
   expect color(tab, -6, -63).b > weathered.b + 60
+
+  tab.pointer_down()
+  wait(16s)
+  expect grains(tab, "escaped") == 0 and tab.has_text(css(".hint"), "no escaped gravel left")
 }
 
 test "a strike flashes where it hits, and leaves a bright crater" {
