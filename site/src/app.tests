@@ -45,6 +45,21 @@ fn grains(tab: BrowserTab, kind: Str) -> Int {
   tab.texts(css(".{kind} dd"))[0].replace(",", "").to_int() else panic("a count isn't a number")
 }
 
+fn point(tab: BrowserTab, x: Int, y: Int) {
+  tab.point_at(css("canvas"), F64(500 + x), F64(280 + y))
+}
+
+fn is_gold(pixel: TestColor) -> Bool { pixel.r > 110 and pixel.r > pixel.b + 40 }
+
+// Whether a dot of the balance line is at about this height, straight above the moon.
+fn has_dot_above(tab: BrowserTab, height: Int) -> Bool {
+  List
+    .filled_by(120, k => tab.color_at(css("canvas"), F64(494 + k % 12), F64(275 - height + k / 12)))
+    .any(is_gold)
+}
+
+fn day(tab: BrowserTab) -> Text { tab.texts(css(".day dd"))[0] }
+
 test "the readout gives the day, and says where every grain is" {
   set_time_limit(10m)
   tab = open_moon()
@@ -74,25 +89,19 @@ test "a boulder catches the sun, and casts a shadow away from it" {
   expect color(tab, 82, 9).r < 40
 }
 
+test "pale stones tumble down the tip as it starts to slide" {
+  set_time_limit(10m)
+  tab = open_moon()
+  expect patch(tab, -160, -25).count(pixel => pixel.b > 170) >= 3
+  expect patch(tab, -20, -90).all(pixel => pixel.b < 130)
+}
+
 test "the sun's glare and the blue planet are in opposite corners" {
   set_time_limit(10m)
   tab = open_moon()
   (glare, planet) = (color(tab, -485, -265), color(tab, 362, 148))
   expect glare.r > 50 and glare.r > glare.b
   expect planet.b > 100 and planet.b > planet.r + 40
-}
-
-fn point(tab: BrowserTab, x: Int, y: Int) {
-  tab.point_at(css("canvas"), F64(500 + x), F64(280 + y))
-}
-
-fn is_gold(pixel: TestColor) -> Bool { pixel.r > 110 and pixel.r > pixel.b + 40 }
-
-// Whether a dot of the balance line is at about this height, straight above the moon.
-fn has_dot_above(tab: BrowserTab, height: Int) -> Bool {
-  List
-    .filled_by(120, k => tab.color_at(css("canvas"), F64(494 + k % 12), F64(275 - height + k / 12)))
-    .any(is_gold)
 }
 
 test "a dotted line shows where spin cancels gravity, and widens as the spin slows" {
@@ -124,8 +133,6 @@ test "a fast spin brightens the ground, and flings out two arms of gravel" {
 
   expect color(tab, -200, -150).r < 40
 }
-
-fn day(tab: BrowserTab) -> Text { tab.texts(css(".day dd"))[0] }
 
 test "the slider, a drag around the moon and the arrow keys all change its day" {
   set_time_limit(10m)

@@ -1,6 +1,6 @@
 import ./geometry { vec2 }
 import ./grid
-import ./helpers { moved, run }
+import ./helpers { grains_in, moved, run }
 
 fn hold(edit body: Moon, at: Vec2, tool: Tool, seconds: Int) -> Hand {
   var held = Hand.press(body, at, tool)
@@ -71,4 +71,14 @@ test "pouring brings escaped grains back as a hill" {
   _ = hold(edit body, vec2(0, 10), :pour, 2)
   expect body.rubble.escaped == escaped - 5400
   expect pile(body, 0, 10) > before + 10
+}
+
+test "a flung scoopful flies on the way that it was going, but slowly enough to curve" {
+  var body = Moon(:ball, 0.0)
+  var held = hold(edit body, vec2(0, 0), :scoop, 1)
+  held.move(edit body, vec2(150, 0))
+  for _ in 0..10 { held.step(edit body) }
+  let_go(edit body)
+  expect grains_in(body.rubble.flying)
+    .all(grain => not grain.is_held and 20.0 < grain.velocity.x < 24.0)
 }

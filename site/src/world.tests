@@ -91,3 +91,12 @@ test "no play loses a grain, or makes a number that isn't one" (plays: [Play; 6]
   expect heap.piles.sum() + heap.flying.size + heap.escaped == 300_000
   expect world.moon.spin.rate.abs() <= 0.9 and heap.flying.numbers.all(number => number.is_finite())
 }
+
+test "meteors strike a moon that's left alone, and their flashes fade" {
+  var world = World(:potato, 1)
+  while world.flashes.is_empty() and world.time < 60.0 { world.step() }
+  expect world.flashes.size == 1
+  world.obey(:release)
+  run(edit world, 2)
+  expect world.flashes.is_empty()
+}
