@@ -82,6 +82,14 @@ test "the moon is a rusty oval, lit from the left" {
   expect color(tab, 0, -160).r < 50
 }
 
+test "the moon turns clockwise, so its left tip rises" {
+  set_time_limit(10m)
+  tab = open_moon()
+  watch(tab, 1.1s)
+  expect color(tab, -120, -120).r > 100
+  expect color(tab, -130, 112).r < 50
+}
+
 test "a boulder catches the sun, and casts a shadow away from it" {
   set_time_limit(10m)
   tab = open_moon()
