@@ -19,8 +19,10 @@ pub type Order =
 const close_view = 56.0
 const wide_view = 88.0
 
-// The seasons and the meteors wait for this long after a person does anything.
+// The seasons and the meteors wait for this long after a person does anything to the moon. When
+// the page opens nobody has, so they start almost at once.
 const patience_seconds = 25.0
+const opening_seconds = 2.0
 const seconds_between_meteors = 18.0
 
 // `view_radius` is how many cells there are from the middle of the window to its nearest edge.
@@ -31,13 +33,15 @@ pub type World {
   pub readonly view_radius: F64 = close_view,
   pub readonly time: F64 = 0.0,
   year: Year = Year(),
-  nature_resumes_at: F64 = 2.0,
+  nature_resumes_at: F64 = opening_seconds,
 }
 
 pub fn World.new(shape: Shape, seed: u16) -> World { World { moon: Moon(shape, shape.spin, seed) } }
 
 pub fn World.obey(edit self, order: Order) {
-  @nature_resumes_at = @time + patience_seconds
+  // Every order puts nature off for 25 seconds, even one that replaces the whole world.
+  claim identical(@nature_resumes_at, @time + 25.0)
+
   match order {
     :press(at, tool) => @press(at * @view_radius, tool)
     :move(to) => if edit @hand is some(held) { held.move(edit @moon, to * @view_radius) }
@@ -49,6 +53,8 @@ pub fn World.obey(edit self, order: Order) {
     :nudge_spin(change) => @moon.spin.set_rate(@moon.spin.rate + change)
     :start_over(shape, seed) => self = World(shape, seed)
   }
+
+  @nature_resumes_at = @time + patience_seconds
 }
 
 fn World.press(edit self, at: Vec2, tool: Tool) {
@@ -62,6 +68,16 @@ fn World.strike(edit self, at: Vec2, radius: F64) {
 }
 
 pub fn World.step(edit self) {
+  // No season moves on and no meteor falls until that wait is over, or while a pointer is pressed.
+  claim identical(@time, old @time + 1.0 / 60.0)
+  claim identical(@nature_resumes_at, old @nature_resumes_at)
+  claim before World.let_nature_work(_) {
+    old @hand is none and old @time + 1.0 / 60.0 >= old @nature_resumes_at
+  }
+
+  claim never uses Year.step except [World.let_nature_work]
+  claim never uses impact.strike except [World.let_nature_work]
+
   @time += step_seconds
   if edit @hand is some(held) { held.step(edit @moon) } else { @frame_the_view() }
   if @season() is not none { @let_nature_work() }

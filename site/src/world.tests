@@ -41,6 +41,31 @@ test "the seasons wait while a person works, and then go on" {
   expect world.season() == some(:quickening) and world.moon.spin.rate > 0.22
 }
 
+test "the seasons wait for 25 seconds after New moon too" {
+  var world = World(:potato, 1)
+  run(edit world, 3)
+  world.obey(:start_over(:ball, 2))
+  for _ in 0..25 * 60 - 1 {
+    world.step()
+    expect world.season() is none and world.flashes.is_empty()
+  }
+
+  for _ in 0..2 { world.step() }
+  expect world.season() == some(:quickening)
+}
+
+test "the seasons start 2 seconds after the page opens, but never under a person's hand" {
+  var world = World(:ball, 1)
+  for _ in 0..2 * 60 - 1 { world.step() }
+  expect world.season() is none
+  for _ in 0..2 { world.step() }
+  expect world.season() == some(:quickening)
+
+  world.obey(:press(vec2(1, 1), :scoop))
+  run(edit world, 26)
+  expect world.season() is none
+}
+
 test "a moon that's left alone sheds gravel, and gets it back within the year" {
   set_time_limit(5m)
   var world = World(:potato, 1)
