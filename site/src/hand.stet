@@ -13,6 +13,7 @@ pub type Gesture = spinning | using(Tool)
 const gearing = 0.032
 
 pub const brush_radius = 8.0
+const spout_radius = 3.0
 const scoop_capacity = 14_000
 const fastest_fling = 24.0
 
@@ -108,14 +109,21 @@ fn Hand.hovering_over(self, body: Moon) -> Vec3 {
   Vec3.of(@at, ground + 9.0)
 }
 
-// Poured grains keep pace with the ground below. Away from the moon, they go into orbit instead.
 fn Hand.pour(self, edit body: Moon) {
-  spout = @hovering_over(body)
-  pull = body.field.at(Vec3.of(body.spin.to_moon(@at), 0.0))
-  ground = body.spin.ground_velocity(@at)
-  drift = ground.normalize_or_zero() * min(ground.length(), (pull.length() * @at.length()).sqrt())
+  (spout, drift) = (@hovering_over(body), @pouring_drift(body))
   for _ in 0..pouring_rate {
     spread = body.dice.in_disc()
-    body.recall(spout + Vec3.of(spread * 3.0, 0.0), Vec3.of(drift + spread * 1.5, -4.0))
+    body.recall(spout + Vec3.of(spread * spout_radius, 0.0), Vec3.of(drift + spread * 1.5, -4.0))
   }
+}
+
+// Poured grains keep pace with the ground below. Clear of the circle that the moon sweeps, they go
+// into orbit instead, however slowly it spins. They go round its way, or clockwise if it's still.
+fn Hand.pouring_drift(self, body: Moon) -> Vec2 {
+  distance = @at.length()
+  pull = body.field.at(Vec3.of(body.spin.to_moon(@at), 0.0))
+  orbital_speed = (pull.length() * distance).sqrt()
+  is_clear = distance > max(body.mass.reach + spout_radius, brush_radius)
+  speed = if is_clear { orbital_speed } else { min(body.spin.rate.abs() * distance, orbital_speed) }
+  @at.perpendicular().normalize_or_zero() * if body.spin.rate < 0.0 { -speed } else { speed }
 }

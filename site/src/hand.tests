@@ -73,6 +73,58 @@ test "pouring brings escaped grains back as a hill" {
   expect pile(body, 0, 10) > before + 10
 }
 
+// Presses on the moon, drags to `at`, and pours there for this many steps.
+fn pour_at(edit body: Moon, at: Vec2, steps: Int) {
+  var held = Hand.press(body, vec2(0, 0), :pour)
+  held.move(edit body, at)
+  for _ in 0..steps {
+    held.step(edit body)
+    body.step()
+  }
+}
+
+test "gravel that's poured away from the moon orbits the way that it spins, however slowly" {
+  rate = each(0.0, 0.1, -0.1, 0.3)
+  at = each(vec2(56, 0), vec2(0, -56), vec2(-60, 60))
+  var body = Moon(:ball, rate)
+  pour_at(edit body, at, 60)
+  run(edit body, 5)
+  expect body.rubble.flying.size == 2700
+
+  // It has neither dropped nor flown off. The spout scatters single grains, and by now sunlight has
+  // pushed them all about 6 cells.
+  grains = grains_in(body.rubble.flying)
+  expect (grains.sum(grain => grain.at.length()) / 2700.0 - at.length()).abs() < 8.0
+
+  way = if rate < 0.0 { -1.0 } else { 1.0 }
+  expect grains.all(grain => at.cross(grain.at.xy()).atan2(at.dot(grain.at.xy())) * way > 0.5)
+}
+
+test "poured gravel can go right round a still moon" {
+  var body = Moon(:ball, 0.0)
+  pour_at(edit body, vec2(0, 56), 1)
+  var swept = 0.0
+  while swept < tau and body.rubble.flying.size == pouring_rate {
+    from = body.rubble.flying.get(0).at.xy()
+    body.step()
+    to = body.rubble.flying.get(0).at.xy()
+    swept += from.cross(to).atan2(from.dot(to))
+  }
+
+  expect swept >= tau
+}
+
+test "gravel that's poured over the moon keeps pace with the ground" {
+  rate = each(0.0, 0.3, -0.3)
+  var body = Moon(:ball, rate)
+  pour_at(edit body, vec2(0, 20), 1)
+  expect body.rubble.flying.size == pouring_rate
+
+  // The spout scatters grains by up to 1.5 cells a second.
+  expect grains_in(body.rubble.flying)
+    .all(grain => (grain.velocity.xy() - vec2(-20.0 * rate, 0)).length() < 1.7)
+}
+
 test "a flung scoopful flies on the way that it was going, but slowly enough to curve" {
   var body = Moon(:ball, 0.0)
   var held = hold(edit body, vec2(0, 0), :scoop, 1)
