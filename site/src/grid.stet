@@ -1,6 +1,7 @@
 // The grid of cells that turns with the moon. Its edges wrap around, so every cell has eight
 // neighbors, and a moon that's rebuilt on one side again and again never meets a wall.
 import ./geometry { Vec2, vec2 }
+import ./slide_rule
 
 pub const width = 160
 pub const cell_count = width * width
@@ -24,6 +25,7 @@ pub fn cell_at(column: Int, row: Int) -> Cell {
 
 pub fn neighbor(cell: Cell, heading: Heading) -> Cell {
   claim result != cell
+  claim result == slide_rule.beside(cell, heading)
 
   cell_at(cell % width + heading.dx, cell / width + heading.dy)
 }

@@ -4,6 +4,7 @@
 // The moon is seen from above its pole. Each cell holds a pile of grains that stands on the plane
 // of the equator, and the far half of the moon is taken to mirror the near one.
 import ./grid { Cell, Heading }
+import ./slide_rule { beside, gives_way, is_downhill, is_too_steep, way_to }
 import ./slope { Forces, Grip }
 import ./swarm { Grain, Swarm }
 
@@ -59,6 +60,18 @@ pub fn Rubble.slide(edit self, cell: Cell, forces: Forces, grip: Grip) -> Headin
   // However slopes are measured, no grain may slide uphill or along the level.
   claim if result is some(heading) {
     slope.work(forces, slope.step_toward(before, cell, heading)) > 0
+  }
+
+  // The same again, in terms that share nothing with the code. The neighbor is the steepest if its
+  // slope would exceed any grip that another's would.
+  claim (result is not none) == gives_way(before, cell, forces, grip)
+  claim if result is some(heading) {
+    way = way_to(before, cell, heading)
+    @piles[beside(cell, heading)] == before[beside(cell, heading)] + 1
+      and is_downhill(forces, way)
+      and every firmer: Grip {
+        if gives_way(before, cell, forces, firmer) { is_too_steep(forces, way, firmer) }
+      }
   }
 
   if @piles[cell] == 0 { return none }

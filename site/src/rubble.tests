@@ -50,3 +50,14 @@ test "spin slides a grain across flat ground" {
   expect rubble.slide(0, pulled_east(-80), 300) == some(:west)
   expect rubble.piles[grid.cell_at(-1, 0)] == 1
 }
+
+test "a grain needs a longer drop to slide to a corner than to a side" {
+  heading = each(Heading.all)
+  pit = grid.neighbor(0, heading)
+
+  // Six grains down is 45 degrees to a side, and 35.3 to a corner.
+  var rubble = Rubble.new(cell => if cell == pit { 1 } else { 8 })
+  limit = if heading is :north | :east | :south | :west { 500 } else { 333 }
+  expect rubble.slide(0, pulled_east(0), limit) is none
+  expect rubble.slide(0, pulled_east(0), limit - 1) == some(heading)
+}

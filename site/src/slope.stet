@@ -1,6 +1,7 @@
 // The rule for when a resting grain slides, and where to. It's all in whole numbers, so that it can
 // be proved.
 import ./grid { Cell, Heading }
+import ./slide_rule { Way, dips_beyond, is_too_steep, sine_exceeds, way_to }
 
 // A pile of this many grains is as tall as a cell is wide.
 pub const grains_per_cell = 6
@@ -38,21 +39,32 @@ pub spec fn work(forces: Forces, step: Vector) -> Int {
     + (forces.gravity.z + forces.spin.z) * step.z
 }
 
+spec fn as_way(step: Vector) -> Way { Way { east: step.x, south: step.y, up: step.z } }
+
 // How steeply a step falls below the level. It's 0 for one that's level or uphill.
 pub fn steepness(forces: Forces, step: Vector) -> Int {
   claim result >= 0
   claim if work(forces, step) <= 0 { result == 0 }
+  claim every grip: Grip { (result > grip) == dips_beyond(forces, as_way(step), grip) }
 
   down = forces.down()
   fall = down.dot(step)
   if fall <= 0 { return 0 }
-  share_of_sheer(fall, down.length_squared(), step.length_squared())
+  (force_squared, step_squared) = (down.length_squared(), step.length_squared())
+  spec pull = slide_rule.pull(forces)
+  spec way = as_way(step)
+  prove fall == slide_rule.dot(pull, way)
+  prove force_squared == slide_rule.dot(pull, pull) and step_squared == slide_rule.dot(way, way)
+  share_of_sheer(fall, force_squared, step_squared)
 }
 
 // The sine of a slope is its fall, over the lengths of the force and of the step.
 fn share_of_sheer(fall: Int, force_squared: Int, step_squared: Int) -> Int {
   proved require fall > 0 and force_squared > 0 and step_squared > 0
   claim result >= 0
+  claim every grip: Grip {
+    (result > grip) == sine_exceeds(fall, force_squared, step_squared, grip)
+  }
 
   sheer * fall * fall / (force_squared * step_squared)
 }
@@ -60,6 +72,7 @@ fn share_of_sheer(fall: Int, force_squared: Int, step_squared: Int) -> Int {
 // The way from a pile's top grain to where it would lie on a neighboring pile, in grains.
 pub fn step_toward(piles: [Size], cell: Cell, heading: Heading) -> Vector {
   require piles.size == grid.cell_count
+  claim as_way(result) == way_to(piles, cell, heading)
 
   Vector {
     x: heading.dx * grains_per_cell,
@@ -71,6 +84,8 @@ pub fn step_toward(piles: [Size], cell: Cell, heading: Heading) -> Vector {
 // The slope down to a neighbor. Where the ground drops away, a grain can also be pulled straight
 // out over the edge, and the steeper way counts. Without that, a cliff would cling on at any spin.
 fn slope_of(forces: Forces, step: Vector) -> Int {
+  claim every grip: Grip { (result > grip) == is_too_steep(forces, as_way(step), grip) }
+
   if forces.down().dot(step) <= 0 { return 0 }
   over_edge = if step.z < 0 { steepness(forces, Vector { ..step, z: 0 }) } else { 0 }
   max(steepness(forces, step), over_edge)
