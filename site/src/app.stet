@@ -3,11 +3,19 @@ import browser
 import gpu
 import graphics
 import ./controls { Toolbar }
-import ./moon { step_seconds }
+import ./hand { Hand }
+import ./impact
+import ./moon { Moon, step_seconds }
 import ./picture/scene { Scene }
 import ./reading { Reading }
 import ./readout { Readout }
+import ./rubble { Rubble }
 import ./world { World }
+
+// Whatever the page does, a grain leaves its pile only by the slide rule, a scoop or a strike.
+claim never uses Rubble.slide except [Moon.try_slide]
+claim never uses Rubble.launch except [Moon.throw]
+claim never uses Moon.throw except [Moon.try_slide, Hand.dig, impact.strike]
 
 // Numbers that changed at every frame would be no easier to read, and would cost a layout each.
 const reading_ms = 60.0

@@ -9,6 +9,7 @@ import ./ground { Ground }
 import ./mass { Mass }
 import ./rubble { Rubble }
 import ./shapes { Shape }
+import ./slide_rule
 import ./slope { Forces }
 import ./spin { Spin }
 import ./swarm { Grain }
@@ -33,6 +34,21 @@ pub type Moon {
   pub spin: Spin,
   pub dice: Dice,
 }
+  // Unless a grain is thrown, a pile loses only those that slide off it. That covers a whole step.
+  claim every method except [throw] {
+    every cell: Cell {
+      @rubble.held_or_slid(cell) >= (old @rubble).held_or_slid(cell)
+    }
+  }
+
+// Whether a pile's slope exceeds its grip, under its own gravity and spin as they are now.
+spec fn Moon.gives_way(self, cell: Cell) -> Bool {
+  slide_rule.gives_way(@rubble.piles, cell, @forces_on(cell), @ground.grip(cell))
+}
+
+spec fn Moon.is_stable(self) -> Bool {
+  every cell: Cell { not @gives_way(cell) }
+}
 
 pub fn Moon.new(shape: Shape, rate: F64, seed: u16 = 1) -> Moon {
   heap = shape.heap(seed)
@@ -48,15 +64,17 @@ pub fn Moon.new(shape: Shape, rate: F64, seed: u16 = 1) -> Moon {
 }
 
 pub fn Moon.step(edit self) {
+  // With nothing in flight and no slope over its grip, not a grain moves.
+  claim if old @rubble.flying.size == 0 and (old self).is_stable() {
+    @rubble.piles == old @rubble.piles and @rubble.flying.size == 0
+  }
+
   @spin.turn(step_seconds)
   @lately_slid *= 1.0 - 2.0 * step_seconds
   @lately_shed *= 1.0 - 2.0 * step_seconds
-
-  // Piles are tried in a random order, so that landslides favor no direction.
-  for _ in 0..@mass.cells.size.ceil_div(2) {
-    @try_slide(@mass.cells[@dice.below(@mass.cells.size)])
-  }
-
+  prove every cell: Cell { @forces_on(cell) == (old self).forces_on(cell) }
+  prove if (old self).is_stable() { @is_stable() }
+  @try_piles()
   @fly()
   @thin_the_sky()
   @mass = Mass.of(@rubble.piles, @mass.center)
@@ -103,11 +121,39 @@ fn whole(acceleration: Vec3) -> slope.Vector {
   }
 }
 
+// Piles are tried in a random order, so that landslides favor no direction.
+fn Moon.try_piles(edit self) {
+  claim if (old self).is_stable() { identical(@rubble, old @rubble) }
+
+  for _ in 0..@mass.cells.size.ceil_div(2) {
+    invariant if (old self).is_stable() { identical(self, Moon { ..old self, dice: @dice }) }
+
+    @try_slide(@mass.cells[@dice.below(@mass.cells.size)])
+  }
+}
+
 // Returns the cell that the pile's top grain has slid to, if it moved and is still on the moon.
 fn Moon.try_slide(edit self, cell: Cell) -> ignorable Cell? {
   // The rule is applied to this pile's own forces and grip, and nothing is shed without a slide.
   spec local = old slope.steepest(@rubble.piles, cell, @forces_on(cell))
   claim if local.steepness <= old @ground.grip(cell) { @rubble.piles == old @rubble.piles }
+
+  spec slides = (old self).gives_way(cell)
+  claim if not slides { result is none and identical(self, old self) }
+  claim if slides { @rubble.slid_from == old @rubble.slid_from + [cell] }
+
+  // One grain leaves the pile, and it's either on the pile that's returned or in flight. So
+  // shedding takes only the grain that has just slid, and leaves every other pile as it was.
+  spec before = old @rubble.piles
+  claim if slides {
+    @rubble.piles[cell] == before[cell] - 1
+      and result != some(cell)
+      and @rubble.flying.size == old @rubble.flying.size + (if result is none { 1 } else { 0 })
+      and every other: Cell {
+        other == cell
+          or @rubble.piles[other] == before[other] + (if result == some(other) { 1 } else { 0 })
+      }
+  }
 
   heading = try @rubble.slide(cell, @forces_on(cell), @ground.grip(cell))
   @ground.follow_slide(cell, heading)
@@ -177,6 +223,10 @@ pub fn Moon.shake(edit self, in_sky: Vec2, strength: F64) {
 pub fn Moon.steer(edit self, change: fn(edit Grain)) { @rubble.steer(change) }
 
 fn Moon.fly(edit self) {
+  claim if old @rubble.flying.size == 0 {
+    @rubble.piles == old @rubble.piles and @rubble.flying.size == 0
+  }
+
   @rubble.steer((edit grain) => flight.fall(edit grain, @field, @spin, step_seconds))
   for index in reverse 0..@rubble.flying.size {
     grain = @rubble.flying.get(index)
@@ -203,6 +253,10 @@ fn Moon.land(edit self, index: Size, cell: Cell) {
 
 // While the sky is crowded, some grains that are well clear of the moon escape early.
 fn Moon.thin_the_sky(edit self) {
+  claim @rubble.piles == old @rubble.piles
+  claim @rubble.flying.size >= min(old @rubble.flying.size, 20_000)
+  claim @rubble.flying.size <= old @rubble.flying.size
+
   for _ in crowded_sky..@rubble.flying.size {
     index = @dice.below(@rubble.flying.size)
     if flight.is_adrift_beyond(@rubble.flying.get(index), @mass.reach + 20.0) {

@@ -10,12 +10,20 @@ import ./swarm { Grain, Swarm }
 
 pub const total = 300_000
 
+// `slid_from` has the cell that each slide so far began at. Only proofs see it, so it isn't stored.
 pub type Rubble {
   pub readonly piles: List<Size>,
   pub readonly flying: Swarm,
   pub readonly escaped: Size,
+  pub readonly slid_from: ProofOnly<List<Cell>> = proof_only([]),
 } where piles.size == grid.cell_count
   claim @piles.sum() + @flying.size + @escaped == total
+  claim every method except [slide] { @slid_from == old @slid_from }
+
+// The grains on a pile, and those that have slid off it. This falls if one leaves any other way.
+pub spec fn Rubble.held_or_slid(self, cell: Cell) -> Int {
+  @piles[cell] + @slid_from.count(from => from == cell)
+}
 
 pub data Census { on_moon: Int, in_flight: Int, escaped: Int }
 
@@ -35,6 +43,7 @@ fn Rubble.gather(edit self, cell: Cell, wanted: Size) {
 pub fn Rubble.census(self) -> Census {
   claim result.on_moon + result.in_flight + result.escaped == 300_000
   claim result.on_moon >= 0 and result.in_flight >= 0 and result.escaped >= 0
+  claim result.on_moon == @piles.sum() and result.in_flight == @flying.size
 
   Census { on_moon: @piles.sum(), in_flight: @flying.size, escaped: @escaped }
 }
@@ -46,7 +55,8 @@ pub fn Rubble.slide(edit self, cell: Cell, forces: Forces, grip: Grip) -> Headin
   spec local = slope.steepest(before, cell, forces)
 
   claim (result is not none) == (before[cell] > 0 and local.steepness > grip)
-  claim if result is none { @piles == before }
+  claim if result is none { identical(self, old self) }
+  claim if result is not none { @slid_from == old @slid_from + [cell] }
   claim if result is some(heading) {
     to = grid.neighbor(cell, heading)
     heading == local.heading
@@ -79,6 +89,7 @@ pub fn Rubble.slide(edit self, cell: Cell, forces: Forces, grip: Grip) -> Headin
   if descent.steepness <= grip { return none }
   @piles[cell] -= 1
   @piles[grid.neighbor(cell, descent.heading)] += 1
+  @slid_from = proof_only(@slid_from + [cell])
   descent.heading
 }
 

@@ -78,6 +78,9 @@ pub fn World.step(edit self) {
   claim never uses Year.step except [World.let_nature_work]
   claim never uses impact.strike except [World.let_nature_work]
 
+  // Nothing is dug up unless the person is scooping.
+  claim before Hand.dig(_, _) { old @hand is some(held) and held.gesture is :using(:scoop) }
+
   @time += step_seconds
   if edit @hand is some(held) { held.step(edit @moon) } else { @frame_the_view() }
   if @season() is not none { @let_nature_work() }
