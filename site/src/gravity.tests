@@ -1,4 +1,8 @@
+import ./dice { Dice }
+import ./hand { Tool }
+import ./moon { Moon }
 import ./shapes { Shape }
+import ./world { World }
 
 // Newton's law, a grain at a time, for the grains and their mirror images.
 fn exact_pull(piles: [Size], heap: Mass, place: Vec3) -> Vec3 {
@@ -44,4 +48,113 @@ test "the field follows the heap as it changes" {
   expect field.nodes != Field(peanut, heap).nodes
   for _ in 0..across { field.refresh_row(peanut, heap) }
   expect field.nodes == Field(peanut, heap).nodes
+}
+
+// Newton's law at the top of a pile, where the slide rule reads it. A sum over points is no good
+// here, since the nearest would outweigh the rest. So each pile is a solid column from its top to
+// its mirror image's, which is summed exactly along its length, and a near one is cut in 36.
+fn solid_pull(piles: [Size], heap: Mass, place: Vec3) -> Vec3 {
+  var sum = vec3(0, 0, 0)
+  for cell in heap.cells {
+    middle = grid.offset(cell, heap.center) - place.xy()
+    (below_top, below_bottom) = (place.z - F64(piles[cell]) / 6.0, place.z + F64(piles[cell]) / 6.0)
+    cuts = if middle.length_squared() < 9.0 { 6 } else { 1 }
+    for k in 0..cuts * cuts {
+      aside = middle + vec2(F64(k % cuts) + 0.5, F64(k / cuts) + 0.5) / F64(cuts) - vec2(0.5, 0.5)
+      (to_top, to_bottom) =
+        (Vec3.of(aside, below_top).length(), Vec3.of(aside, below_bottom).length())
+      sideways = (below_bottom / to_bottom - below_top / to_top) / aside.length_squared()
+      sum += Vec3.of(aside * sideways, 1.0 / to_bottom - 1.0 / to_top) / F64(cuts * cuts)
+    }
+  }
+
+  // A ball of this density would shed at 0.75 radians a second.
+  sum * (0.75 * 0.75 * 3.0 / (4.0 * pi))
+}
+
+test "solid columns pull as their grains do, from a little way off" {
+  piles = Shape.peanut.heap(1).piles
+  heap = Mass.of(piles, vec2(0, 0))
+  for place in [vec3(53, 3, 0), vec3(9, -22, 5), vec3(-14.5, 2, 26)] {
+    exact = exact_pull(piles, heap, place)
+    solid = solid_pull(piles, heap, place)
+    expect (solid - exact).length() < 0.002 * exact.length()
+  }
+}
+
+// How far the gravity that the slide rule is given is from Newton's, over a moon's piles.
+data Error { mean_percent: F64, worst_percent: F64, mean_degrees: F64, worst_degrees: F64 }
+
+fn surface_error(body: Moon, stride: Int) -> Error {
+  piles = body.rubble.piles
+  heap = Mass.of(piles, body.mass.center)
+  var percents = List<F64>(), degrees = List<F64>()
+  for index in 0..heap.cells.size by stride {
+    cell = heap.cells[index]
+    exact = solid_pull(piles, heap, Vec3.of(grid.offset(cell, heap.center), F64(piles[cell]) / 6.0))
+    given = body.forces_on(cell).gravity
+    found = vec3(F64(given.x), F64(given.y), F64(given.z)) / 50.0
+    percents.push((found - exact).length() / exact.length() * 100.0)
+    degrees.push(found.cross(exact).length().atan2(found.dot(exact)) * 180.0 / pi)
+  }
+
+  Error {
+    mean_percent: percents.sum() / F64(percents.size),
+    worst_percent: percents.max() else panic("there's no moon"),
+    mean_degrees: degrees.sum() / F64(degrees.size),
+    worst_degrees: degrees.max() else panic("there's no moon"),
+  }
+}
+
+test "on the surface of each fresh shape, gravity is within its bounds" {
+  error = surface_error(Moon(each(Shape.all), 0.0), 1)
+  expect error.mean_percent < 15.0 and error.worst_percent < 24.0
+  expect error.mean_degrees < 3.5 and error.worst_degrees < 10.5
+}
+
+// Five turns of spinning, scooping, pouring or striking, which stop with the pointer still pressed.
+fn after_play(seed: u16) -> Moon {
+  var dice = Dice(seed), world = World(Shape.all[seed % 4], seed)
+  for _ in 0..5 {
+    world.obey(:release)
+    if dice.roll() < 0.4 { world.obey(:set_spin(dice.between(-0.7, 0.7))) }
+    world.obey(:press(dice.in_disc() * 0.5, Tool.all[dice.below(3)]))
+    for _ in 0..dice.below(60) { world.step() }
+    world.obey(:move(dice.in_disc() * 0.7))
+    for _ in 0..dice.below(30) { world.step() }
+  }
+
+  world.moon
+}
+
+test "on the surface of a moon that's being played with, gravity is within its bounds" {
+  set_time_limit(10m)
+  error = surface_error(after_play(u16(each(0..24))), 3)
+  expect error.mean_percent < 16.0 and error.worst_percent < 30.0
+  expect error.mean_degrees < 4.5 and error.worst_degrees < 15.0
+}
+
+// A peanut that has been spun down to about this many grains, and then left to settle.
+fn worn_down(grains: Int) -> Moon {
+  var body = Moon(:peanut, 0.9)
+  while body.mass.grains > grains {
+    body.spin.set_rate(0.9)
+    body.step()
+  }
+
+  for _ in 0..300 {
+    body.spin.set_rate(0.2)
+    body.step()
+  }
+
+  body
+}
+
+// The blur is the same size on any moon, so it counts for more on a small one.
+test "on the surface of a small moon, gravity is weaker than it should be, but still points down" {
+  set_time_limit(10m)
+  (grains, percent) = each((50_000, 28.0), (10_000, 40.0))
+  error = surface_error(worn_down(grains), 1)
+  expect error.mean_percent < percent and error.worst_percent < percent + 6.0
+  expect error.mean_degrees < 6.0 and error.worst_degrees < 12.0
 }
