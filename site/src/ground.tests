@@ -1,3 +1,5 @@
+import math
+
 test "a slide uncovers fresh gravel, which darkens again" {
   var ground = Ground()
   for _ in 0..20 { ground.follow_slide(0, :east) }
@@ -27,4 +29,31 @@ test "a quake loosens near ground first, and far ground later" {
   expect (ground.patches[near].looseness, ground.patches[far].looseness) == (0.5, 0.0)
   for _ in 0..50 { ground.spread_quakes([near, far], 0.05) }
   expect ground.patches[far].looseness == 0.5 and ground.quakes.is_empty()
+}
+
+type Disturbance = nothing | leaving | landing | quake
+
+fn degrees(grip: Grip) -> F64 { (F64(grip) / 1000.0).sqrt().asin() * 180.0 / math.pi }
+
+test "grip is about 29 degrees when settled, and 16 when it has just moved or been shaken" {
+  cells = List.filled_by(grid.cell_count, cell => Cell(cell))
+  var ground = Ground()
+  (disturb, expected) =
+    each((Disturbance.nothing, 29.0), (:leaving, 16.0), (:landing, 16.0), (:quake, 16.0))
+  for cell in cells {
+    match disturb {
+      :nothing => {}
+      :leaving => ground.uncover(cell)
+      :landing => ground.cover(cell, 1.0)
+      :quake => {
+        ground.start_quake(grid.offset(cell, vec2(0, 0)), 1.0)
+        ground.spread_quakes([cell], 0.01)
+        ground.quakes.clear()
+      }
+    }
+  }
+
+  angles = cells.map(cell => degrees(ground.grip(cell)))
+  expect (angles.sum() / F64(angles.size) - expected).abs() < 0.5
+  expect angles.all(angle => (angle / expected - 1.0).abs() < 0.13)
 }

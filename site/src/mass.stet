@@ -11,6 +11,10 @@ pub data Mass { cells: List<Cell>, grains: Int, center: Vec2, inertia: F64, reac
 pub fn Mass.of(piles: [Size], near: Vec2) -> Mass {
   require piles.size == grid.cell_count
 
+  // Only these cells are ever tried for a slide, so no pile may be left out.
+  claim every cell: Cell { result.cells.has(cell) == (piles[cell] > 0) }
+  claim result.grains == piles.sum()
+
   var cells = List<Cell>(), grains = 0, moment = vec2(0, 0)
   for cell, pile in piles {
     if pile == 0 { continue }

@@ -69,6 +69,9 @@ pub fn Moon.step(edit self) {
     @rubble.piles == old @rubble.piles and @rubble.flying.size == 0
   }
 
+  // The next step can try any pile that this one has left.
+  claim every cell: Cell { @mass.cells.has(cell) == (@rubble.piles[cell] > 0) }
+
   @spin.turn(step_seconds)
   @lately_slid *= 1.0 - 2.0 * step_seconds
   @lately_shed *= 1.0 - 2.0 * step_seconds

@@ -76,3 +76,32 @@ test "spin pushes a resting grain straight out from the axis, by the square of t
   expect (forces.spin.y - 250).abs() <= 7 and forces.spin.x.abs() <= 7 and forces.spin.z == 0
   expect forces.gravity.y < -400 and forces.gravity.z < -300
 }
+
+test "spin pulls on every pile from the center of mass, however far the moon has turned" {
+  var peanut = Moon(:peanut, 0.3)
+  run(edit peanut, 3)
+  expect peanut.mass.center.length() > 1.0
+  for cell in peanut.mass.cells {
+    exact = grid.offset(cell, peanut.mass.center) * (peanut.spin.rate.powi(2) * 50.0)
+    given = peanut.forces_on(cell).spin
+    expect (F64(given.x) - exact.x).abs() <= 1.0 and (F64(given.y) - exact.y).abs() <= 1.0
+    expect given.z == 0
+  }
+}
+
+fn too_steep(moon: Moon) -> Int {
+  piles = moon.rubble.piles
+  List
+    .filled_by(grid.cell_count, cell => Cell(cell))
+    .filter(cell => piles[cell] > 0)
+    .count(
+      cell => slope.steepest(piles, cell, moon.forces_on(cell)).steepness > moon.ground.grip(cell)
+    )
+}
+
+test "every pile gets its turn, so a moon settles until no slope exceeds its grip" {
+  var moon = Moon(each(Shape.all), 0.2)
+  expect too_steep(moon) > 0
+  run(edit moon, 15)
+  expect too_steep(moon) == 0
+}
