@@ -1,6 +1,6 @@
 import ./geometry { vec2 }
 import ./grid
-import ./helpers { grains_in, moved, run }
+import ./helpers { grains_in, moved, run, turned_peanut }
 
 fn hold(edit body: Moon, at: Vec2, tool: Tool, seconds: Int) -> Hand {
   var held = Hand.press(body, at, tool)
@@ -133,4 +133,25 @@ test "a flung scoopful flies on the way that it was going, but slowly enough to 
   let_go(edit body)
   expect grains_in(body.rubble.flying)
     .all(grain => not grain.is_held and 20.0 < grain.velocity.x < 24.0)
+}
+
+test "the hand finds a moon that has turned, and the gravity that has turned with it" {
+  (turned, straight) = (turned_peanut(), Moon(:peanut, 0.0))
+  expect is_on(turned, vec2(28, 28)) and not is_on(turned, vec2(28, -28))
+
+  off_tip = Hand { at: vec2(40, 40), gesture: :using(:pour) }.pouring_drift(turned)
+  same = Hand { at: vec2(56.569, 0), gesture: :using(:pour) }.pouring_drift(straight)
+  expect (off_tip.length() - same.length()).abs() < 0.01
+}
+
+test "a scoop digs only under the pointer" {
+  var body = Moon(:ball, 0.0)
+  before = copy body.rubble.piles
+  var held = Hand.press(body, vec2(-10, 5), :scoop)
+  for _ in 0..30 { held.step(edit body) }
+  expect moved(before, body.rubble.piles) == 30 * digging_rate
+  for cell in body.mass.cells {
+    is_near = (body.place_of(cell) - vec2(-10, 5)).length() < 10.5
+    expect is_near or body.rubble.piles[cell] == before[cell]
+  }
 }

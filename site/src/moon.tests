@@ -1,4 +1,4 @@
-import ./helpers { grains_in, moved, run }
+import ./helpers { grains_in, moved, run, turned_peanut }
 
 test "a gently spinning moon comes to rest, and stays there" {
   var moon = Moon(:potato, 0.2)
@@ -104,4 +104,60 @@ test "every pile gets its turn, so a moon settles until no slope exceeds its gri
   expect too_steep(moon) > 0
   run(edit moon, 15)
   expect too_steep(moon) == 0
+}
+
+test "a place in the sky finds the pile that has turned under it, and up is away from the moon" {
+  moon = turned_peanut()
+  tip = grid.nearest(moon.mass.center + vec2(40, 0))
+  expect moon.pile_at(vec2(28.28, 28.28)) == some(tip)
+  expect moon.pile_at(vec2(28.28, -28.28)) is none
+  expect moon.up_at(tip).x > 0.4 and moon.up_at(tip).y > 0.4
+}
+
+test "a quake starts at the ground that has turned under it" {
+  var moon = turned_peanut()
+  moon.shake(vec2(21.2, 21.2), 1.0)
+  moon.step()
+  expect moon.ground.patches[grid.nearest(moon.mass.center + vec2(30, 0))].looseness == 1.0
+}
+
+test "a grain hits the ground that has turned under it, from above or below" {
+  (moon, side) = (turned_peanut(), each(1.0, -1.0))
+  tip = grid.nearest(moon.mass.center + vec2(40, 0))
+  (margin, expected) = each((0.1, none), (-0.1, some(tip)))
+  at = geometry.vec3(28.28, 28.28, (F64(moon.rubble.piles[tip]) / 6.0 + margin) * side)
+  grain = Grain { at, velocity: Vec3.zero() }
+  expect flight.pile_hit(grain, moon.rubble.piles, moon.mass, moon.spin) == expected
+}
+
+test "a thrown grain keeps the speed of the turning ground" {
+  var moon = Moon(:ball, 0.5)
+  moon.throw(grid.nearest(moon.mass.center + vec2(20, 0)), geometry.vec3(0, 0, 3))
+  expect (moon.rubble.flying.get(0).velocity - geometry.vec3(0, 10, 3)).length() < 0.7
+}
+
+test "a grain that lands gives the moon its angular momentum" {
+  var moon = Moon(:ball, 0.0)
+  moon.recall(geometry.vec3(20, 0, 1), geometry.vec3(0, 30, 0))
+  moon.land(0, grid.nearest(moon.mass.center + vec2(20, 0)))
+  expect (moon.spin.rate * moon.mass.inertia - 600.0).abs() < 0.01
+}
+
+// Whether the top grain of a pile this tall, this far east of the center, would be shed.
+fn is_shed_from(rate: F64, distance: F64, pile: Int) -> Bool {
+  var moon = Moon(:ball, rate)
+  cell = grid.nearest(moon.mass.center + vec2(distance, 0))
+  for _ in 0..pile {
+    moon.recall(Vec3.zero(), Vec3.zero())
+    moon.rubble.land(0, cell)
+  }
+
+  moon.is_over_the_brink(cell)
+}
+
+test "a grain is shed if it slides off the rim where spin beats gravity, or 62 cells out" {
+  // At this spin the two cancel about 42 cells out.
+  expect is_shed_from(0.4, 44.0, 1)
+  expect not is_shed_from(0.4, 40.0, 1) and not is_shed_from(0.4, 44.0, 2)
+  expect is_shed_from(0.0, 63.0, 2) and not is_shed_from(0.0, 61.0, 1)
 }

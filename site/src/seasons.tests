@@ -27,3 +27,9 @@ test "a dense clump spreads out as it lands, and builds no spire" {
     expect body.rubble.piles.all(pile => pile < tallest + 30)
   }
 }
+
+test "the rain leaves some gravel to pour" {
+  var body = Moon(:potato, 0.2)
+  for _ in 0..100 { send_clump(edit body) }
+  expect 35_000 <= body.rubble.escaped < 35_006
+}

@@ -125,3 +125,18 @@ test "meteors strike a moon that's left alone, and their flashes fade" {
   run(edit world, 2)
   expect world.flashes.is_empty()
 }
+
+test "a scoopful stays in flight however far it's carried, until it's let go" {
+  var world = World(:ball, 1)
+  world.obey(:set_spin(0.0))
+  escaped = world.moon.rubble.escaped
+  world.obey(:press(vec2(0, 0), :scoop))
+  for _ in 0..10 { world.step() }
+  world.obey(:move(vec2(4, 0)))
+  run(edit world, 3)
+  expect (world.moon.rubble.flying.size, world.moon.rubble.escaped) == (1300, escaped)
+
+  world.obey(:release)
+  world.step()
+  expect (world.moon.rubble.flying.size, world.moon.rubble.escaped) == (0, escaped + 1300)
+}
