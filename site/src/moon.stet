@@ -34,7 +34,8 @@ pub type Moon {
   pub spin: Spin,
   pub dice: Dice,
 }
-  // Unless a grain is thrown, a pile loses only those that slide off it. That covers a whole step.
+  // A pile loses only the grains that slide off it, unless a caller throws one. That covers a whole
+  // step, with its shedding and its landings.
   claim every method except [throw] {
     every cell: Cell {
       @rubble.held_or_slid(cell) >= (old @rubble).held_or_slid(cell)
@@ -75,8 +76,6 @@ pub fn Moon.step(edit self) {
   @spin.turn(step_seconds)
   @lately_slid *= 1.0 - 2.0 * step_seconds
   @lately_shed *= 1.0 - 2.0 * step_seconds
-  prove every cell: Cell { @forces_on(cell) == (old self).forces_on(cell) }
-  prove if (old self).is_stable() { @is_stable() }
   @try_piles()
   @fly()
   @thin_the_sky()

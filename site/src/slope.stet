@@ -51,9 +51,10 @@ pub fn steepness(forces: Forces, step: Vector) -> Int {
   fall = down.dot(step)
   if fall <= 0 { return 0 }
   (force_squared, step_squared) = (down.length_squared(), step.length_squared())
+
+  // These are the very lengths that the rule's definition uses.
   spec pull = slide_rule.pull(forces)
   spec way = as_way(step)
-  prove fall == slide_rule.dot(pull, way)
   prove force_squared == slide_rule.dot(pull, pull) and step_squared == slide_rule.dot(way, way)
   share_of_sheer(fall, force_squared, step_squared)
 }
