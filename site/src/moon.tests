@@ -31,6 +31,23 @@ test "a fast spin sheds a lot of gravel, and some of it escapes" {
   expect after.escaped > before.escaped
 }
 
+fn hold_spin(edit moon: Moon, rate: F64, steps: Int) {
+  for _ in 0..steps {
+    moon.spin.set_rate(rate)
+    moon.step()
+  }
+}
+
+test "a ball that's spun into a ring stops shedding when it stops spinning" {
+  set_time_limit(5m)
+  var moon = Moon(:ball, 0.9)
+  while moon.mass.grains > 50_000 { hold_spin(edit moon, 0.9, 1) }
+  expect moon.pile_at(vec2(0, 0)) is none
+
+  hold_spin(edit moon, 0.0, 6 * 60)
+  expect moon.lately_shed < 1.0
+}
+
 test "a slow spin sheds nothing" (shape: Shape) {
   var moon = Moon(shape, 0.3)
   run(edit moon, 2)
