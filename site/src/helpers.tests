@@ -1,5 +1,8 @@
 import math
+import ./dice { Dice }
+import ./grid
 import ./moon { Moon }
+import ./rubble { Rubble }
 import ./swarm { Grain, Swarm }
 
 pub fn run(edit moon: Moon, seconds: Int) {
@@ -22,4 +25,19 @@ pub fn turned_peanut() -> Moon {
   body.spin.turn(math.pi / 2.0)
   body.spin.set_rate(0.0)
   body
+}
+
+// A still moon such as play can leave: one to four balls, which may or may not touch. None has a
+// radius over `largest`.
+pub fn in_pieces(seed: u16, largest: F64) -> Moon {
+  var dice = Dice(seed)
+  balls =
+    List.filled_by(1 + seed % 4, _ => (dice.in_disc() * 24.0, dice.between(0.5, 1.0) * largest))
+  heap = Rubble.new(cell => {
+    squared =
+      balls.map(((center, radius)) => radius * radius - grid.offset(cell, center).length_squared())
+    (max(squared.max() else 0.0, 0.0).sqrt() * 6.0).to_int_clamped(0, 1000)
+  })
+
+  Moon.of(heap, 0.0, seed)
 }

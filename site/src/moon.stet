@@ -52,7 +52,10 @@ spec fn Moon.is_stable(self) -> Bool {
 }
 
 pub fn Moon.new(shape: Shape, rate: F64, seed: u16 = 1) -> Moon {
-  heap = shape.heap(seed)
+  Moon.of(shape.heap(seed), rate, seed)
+}
+
+pub fn Moon.of(take heap: Rubble, rate: F64, seed: u16) -> Moon {
   balance = Mass.of(heap.piles, vec2(0, 0))
   Moon {
     field: Field(heap.piles, balance),

@@ -1,4 +1,4 @@
-import ./helpers { grains_in, moved, run, turned_peanut }
+import ./helpers { grains_in, in_pieces, moved, run, turned_peanut }
 
 test "a gently spinning moon comes to rest, and stays there" {
   var moon = Moon(:potato, 0.2)
@@ -46,6 +46,15 @@ test "a ball that's spun into a ring stops shedding when it stops spinning" {
 
   hold_spin(edit moon, 0.0, 6 * 60)
   expect moon.lately_shed < 1.0
+}
+
+test "without spin, a moon of any shape puts no grain in flight" (seed: u16) {
+  set_time_limit(5m)
+  var moon = in_pieces(seed, 12.0)
+  for _ in 0..30 {
+    moon.step()
+    expect moon.rubble.flying.is_empty()
+  }
 }
 
 test "a slow spin sheds nothing" (shape: Shape) {
