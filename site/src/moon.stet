@@ -183,9 +183,11 @@ fn Moon.is_over_the_brink(self, cell: Cell) -> Bool {
   place.length() > F64(gravity.extent - 2) or (@rubble.piles[cell] == 1 and @lift_at(place) > 0.0)
 }
 
-// By how much spin beats gravity, at a place on the plane of the equator.
+// By how much spin beats gravity, at a place on the plane of the equator. It's measured against
+// gravity's own direction, which is away from the axis inside a ring or between two pieces.
 fn Moon.lift_at(self, place: Vec2) -> F64 {
-  (@field.at(Vec3.of(place, 0.0)).xy() + @spin.fling(place)).dot(place.normalize_or_zero())
+  pull = @field.at(Vec3.of(place, 0.0)).xy()
+  -(pull + @spin.fling(place)).dot(pull.normalize_or_zero())
 }
 
 // How far out spin cancels gravity, in this direction. It's none if the moon is barely turning.
