@@ -132,6 +132,15 @@ test "every pile gets its turn, so a moon settles until no slope exceeds its gri
   expect too_steep(moon) == 0
 }
 
+test "the landslides stop on a peanut that's worn down to a pebble" {
+  set_time_limit(5m)
+  var moon = Moon(:peanut, 0.9)
+  while moon.mass.grains > 700 { hold_spin(edit moon, 0.9, 1) }
+  hold_spin(edit moon, 0.0, 60 * 60)
+  expect not moon.mass.is_spent()
+  expect moon.lately_slid < 1.0
+}
+
 test "a place in the sky finds the pile that has turned under it, and up is away from the moon" {
   moon = turned_peanut()
   tip = grid.nearest(moon.mass.center + vec2(40, 0))
