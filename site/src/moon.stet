@@ -4,7 +4,7 @@ import ./dice { Dice }
 import ./flight
 import ./geometry { Vec2, Vec3, vec2 }
 import ./gravity { Field }
-import ./grid { Cell }
+import ./grid { Cell, Heading }
 import ./ground { Ground }
 import ./mass { Mass }
 import ./rubble { Rubble }
@@ -45,6 +45,15 @@ pub type Moon {
 // Whether a pile's slope exceeds its grip, under its own gravity and spin as they are now.
 spec fn Moon.gives_way(self, cell: Cell) -> Bool {
   slide_rule.gives_way(@rubble.piles, cell, @forces_on(cell), @ground.grip(cell))
+}
+
+// Whether a pile's top grain would be lower on top of the neighbor that's this way.
+spec fn Moon.leads_lower(self, cell: Cell, heading: Heading) -> Bool {
+  slide_rule.ends_lower(
+    @forces_on(cell),
+    @forces_above(slide_rule.beside(cell, heading)),
+    slide_rule.way_to(@rubble.piles, cell, heading),
+  )
 }
 
 spec fn Moon.is_stable(self) -> Bool {
@@ -111,9 +120,15 @@ pub fn Moon.up_at(self, cell: Cell) -> Vec3 {
 }
 
 // What acts on the top grain of a pile.
-pub fn Moon.forces_on(self, cell: Cell) -> Forces {
-  top = @top_of(cell)
-  Forces { gravity: whole(@field.at(top)), spin: whole(Vec3.of(@spin.fling(top.xy()), 0.0)) }
+pub fn Moon.forces_on(self, cell: Cell) -> Forces { @forces_at(@top_of(cell)) }
+
+// What would act on one more grain, on top of that.
+fn Moon.forces_above(self, cell: Cell) -> Forces {
+  @forces_at(Vec3.of(@place_of(cell), mass.height(@rubble.piles[cell] + 1)))
+}
+
+fn Moon.forces_at(self, place: Vec3) -> Forces {
+  Forces { gravity: whole(@field.at(place)), spin: whole(Vec3.of(@spin.fling(place.xy()), 0.0)) }
 }
 
 // Gravity at the surface comes to about 700 of these units.
@@ -142,6 +157,10 @@ fn Moon.try_slide(edit self, cell: Cell) -> ignorable Cell? {
   // The rule is applied to this pile's own forces and grip, and nothing is shed without a slide.
   spec local = old slope.steepest(@rubble.piles, cell, @forces_on(cell))
   claim if local.steepness <= old @ground.grip(cell) { @rubble.piles == old @rubble.piles }
+
+  // A grain never moves to a place that isn't lower.
+  claim if not (old self).leads_lower(cell, local.heading) { @rubble.piles == old @rubble.piles }
+  claim if result is some(to) { to == slide_rule.beside(cell, local.heading) }
 
   spec slides = (old self).gives_way(cell)
   claim if not slides { result is none and identical(self, old self) }

@@ -141,6 +141,17 @@ test "the landslides stop on a peanut that's worn down to a pebble" {
   expect moon.lately_slid < 1.0
 }
 
+test "a still moon of any shape comes to rest" {
+  set_time_limit(5m)
+  var moon = in_pieces(u16(each(0..8)), each(4.0, 8.0))
+  for _ in 0..90 {
+    run(edit moon, 1)
+    if moon.lately_slid < 0.01 { break }
+  }
+
+  expect moon.lately_slid < 0.01
+}
+
 test "a place in the sky finds the pile that has turned under it, and up is away from the moon" {
   moon = turned_peanut()
   tip = grid.nearest(moon.mass.center + vec2(40, 0))

@@ -57,6 +57,12 @@ pub spec fn dot(a: Way, b: Way) -> Int { a.east * b.east + a.south * b.south + a
 
 pub spec fn is_downhill(forces: Forces, way: Way) -> Bool { dot(pull(forces), way) > 0 }
 
+// Down can turn a long way between the foot of a cliff and its top. So the end of a way is lower
+// only if it's downhill for the mean of the pulls at its two ends. The way back then never is.
+pub spec fn ends_lower(start: Forces, end: Forces, way: Way) -> Bool {
+  dot(pull(start), way) + dot(pull(end), way) > 0
+}
+
 // The sine of the angle by which a way dips below the level is pull · way / (|pull| |way|).
 pub spec fn dips_beyond(forces: Forces, way: Way, grip: Int) -> Bool {
   down = pull(forces)
