@@ -162,7 +162,7 @@ fn Moon.try_slide(edit self, cell: Cell) -> ignorable Cell? {
   claim if not (old self).leads_lower(cell, local.heading) { @rubble.piles == old @rubble.piles }
   claim if result is some(to) { to == slide_rule.beside(cell, local.heading) }
 
-  spec slides = (old self).gives_way(cell)
+  spec slides = (old self).gives_way(cell) and (old self).leads_lower(cell, local.heading)
   claim if not slides { result is none and identical(self, old self) }
   claim if slides { @rubble.slid_from == old @rubble.slid_from + [cell] }
 
@@ -179,12 +179,19 @@ fn Moon.try_slide(edit self, cell: Cell) -> ignorable Cell? {
       }
   }
 
-  heading = try @rubble.slide(cell, @forces_on(cell), @ground.grip(cell))
+  // Most piles hold, so the far end of the way is only looked at for one that doesn't.
+  (forces, grip) = (@forces_on(cell), @ground.grip(cell))
+  descent = slope.steepest(@rubble.piles, cell, forces)
+  if descent.steepness <= grip { return none }
+  next = grid.neighbor(cell, descent.heading)
+  way = slope.step_toward(@rubble.piles, cell, descent.heading)
+  if not slope.ends_lower(forces, @forces_above(next), way) { return none }
+
+  heading = try @rubble.slide(cell, forces, grip)
   @ground.follow_slide(cell, heading)
   @lately_slid += 1.0
 
   // Like a skater's arms, a grain that moves outward slows the spin.
-  next = grid.neighbor(cell, heading)
   (from, to) = (@place_of(cell), @place_of(next))
   @add_angular_momentum(@spin.rate * (from.length_squared() - to.length_squared()))
 

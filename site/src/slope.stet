@@ -92,12 +92,23 @@ fn slope_of(forces: Forces, step: Vector) -> Int {
   max(steepness(forces, step), over_edge)
 }
 
+// Whether a step leads to a lower place, given what acts on a grain at each end of it.
+pub fn ends_lower(start: Forces, end: Forces, step: Vector) -> Bool {
+  claim result == slide_rule.ends_lower(start, end, as_way(step))
+
+  start.down().dot(step) + end.down().dot(step) > 0
+}
+
 // The local slope, which is that of the steepest step to a neighbor.
 pub fn steepest(piles: [Size], cell: Cell, forces: Forces) -> Descent {
   require piles.size == grid.cell_count
   claim result.steepness == slope_of(forces, step_toward(piles, cell, result.heading))
   claim every heading: Heading {
     slope_of(forces, step_toward(piles, cell, heading)) <= result.steepness
+  }
+
+  claim every grip: Grip {
+    if result.steepness <= grip { not slide_rule.gives_way(piles, cell, forces, grip) }
   }
 
   var best = Descent { heading: :east, steepness: -1 }

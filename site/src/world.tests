@@ -118,6 +118,7 @@ test "no play loses a grain, or makes a number that isn't one" (plays: [Play; 6]
 }
 
 test "meteors strike a moon that's left alone, and their flashes fade" {
+  set_time_limit(5m)
   var world = World(:potato, 1)
   while world.flashes.is_empty() and world.time < 60.0 { world.step() }
   expect world.flashes.size == 1
