@@ -78,7 +78,7 @@ test "a moon that's left alone sheds gravel, and gets it back within the year" {
 
 test "a moon can be spun to nothing, and then poured or rained back" {
   set_time_limit(10m)
-  var world = World(:peanut, 1)
+  var world = World(each(Shape.peanut, :potato), 1)
   while not world.moon.mass.is_spent() and world.time < 300.0 {
     world.obey(:set_spin(0.9))
     world.step()
