@@ -1,4 +1,4 @@
-import ./helpers { run }
+import ./helpers { in_pieces, run }
 
 test "sunlight speeds a spin in either direction, and later slows it" {
   sign = each(1.0, -1.0)
@@ -16,6 +16,19 @@ test "a clump of escaped gravel lands on the moon" {
   expect body.rubble.flying.size == largest_clump
   run(edit body, 8)
   expect body.mass.grains > before + 2500
+}
+
+test "a season's rain lands on a moon of any size, however it's broken up" {
+  set_time_limit(5m)
+  var body = in_pieces(u16(each(10..14)), each(1.0, 4.0, 12.0)), year = Year { season: :raining }
+  before = body.mass.grains
+  while year.season is :raining {
+    year.step(edit body)
+    body.step()
+  }
+
+  // 57,000 grains are sent.
+  expect body.mass.grains > before + 15_000
 }
 
 test "a dense clump spreads out as it lands, and builds no spire" {
