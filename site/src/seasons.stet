@@ -1,7 +1,7 @@
 // What happens to a moon that's left alone. Sunlight on a lopsided body winds its spin up and down,
 // as it does to real asteroids over ages, and once a year the moon meets the gravel that it lost.
 import math { pi }
-import ./geometry { Vec3, direction }
+import ./geometry { Vec2, Vec3, direction }
 import ./moon { Moon, step_seconds, steps_per_second }
 
 pub table Season | seconds: Int | words: Str {
@@ -58,8 +58,24 @@ fn send_clump(edit body: Moon) {
 // Shedding wears a moon round and flat. So most clumps are aimed at where one of two opposite ends
 // will be, which builds its tips again, and a few fall on its pole.
 fn aim(edit body: Moon) -> (Vec3, Vec3) {
-  end = body.spin.to_sky(direction(body.spin.rate * fall_seconds + F64(body.dice.below(2)) * pi))
-  approach = end.rotate(direction(body.dice.between(-0.9, 0.9)))
-  if body.dice.roll() < 0.12 { return (Vec3.of(approach * 80.0, 125.0), Vec3.of(end, 25.0)) }
-  (Vec3.of(approach * 130.0, 70.0), Vec3.of(end * body.mass.reach * 0.9, 4.0))
+  end = direction(F64(body.dice.below(2)) * pi)
+  facing = body.spin.to_sky(direction(body.spin.rate * fall_seconds))
+  approach = end.rotate(facing).rotate(direction(body.dice.between(-0.9, 0.9)))
+  if body.dice.roll() < 0.12 {
+    return (Vec3.of(approach * 80.0, 125.0), Vec3.of(end.rotate(facing), 25.0))
+  }
+
+  target = ground_nearest(body, end * body.mass.reach * 0.9)
+  (Vec3.of(approach * 130.0, 70.0), Vec3.of(target.rotate(facing), 4.0))
+}
+
+// A moon in pieces may have only space or a few stray grains at its ends, so this looks for a pile
+// of some height. One that's gone can only start again from the middle.
+fn ground_nearest(body: Moon, place: Vec2) -> Vec2 {
+  if body.mass.is_spent() { return Vec2.zero() }
+  piles = body.rubble.piles
+  tallest = piles.max() else panic("the grid has cells")
+  places =
+    body.mass.cells.filter(cell => piles[cell] * 4 >= tallest).map(cell => body.place_of(cell))
+  places.min_by(ground => (ground - place).length_squared()) else panic("the tallest is listed")
 }

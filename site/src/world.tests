@@ -120,7 +120,9 @@ test "no play loses a grain, or makes a number that isn't one" (plays: [Play; 6]
 test "meteors strike a moon that's left alone, and their flashes fade" {
   set_time_limit(5m)
   var world = World(:potato, 1)
-  while world.flashes.is_empty() and world.time < 60.0 { world.step() }
+
+  // They come at random, about 20 seconds apart, so a wait of a minute or more isn't rare.
+  while world.flashes.is_empty() and world.time < 240.0 { world.step() }
   expect world.flashes.size == 1
   world.obey(:release)
   run(edit world, 2)
