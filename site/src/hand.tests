@@ -1,6 +1,6 @@
 import ./geometry { vec2 }
 import ./grid
-import ./helpers { grains_in, moved, run, turned_peanut }
+import ./helpers { grains_in, in_pieces, moved, run, turned_peanut }
 
 fn hold(edit body: Moon, at: Vec2, tool: Tool, seconds: Int) -> Hand {
   var held = Hand.press(body, at, tool)
@@ -71,6 +71,17 @@ test "pouring brings escaped grains back as a hill" {
   _ = hold(edit body, vec2(0, 10), :pour, 2)
   expect body.rubble.escaped == escaped - 5400
   expect pile(body, 0, 10) > before + 10
+}
+
+test "pouring into the middle builds a moon, whatever scraps are left of the last" {
+  set_time_limit(5m)
+  var body = in_pieces(u16(each(0..16)), each(1.0, 3.0, 4.0))
+  before = body.mass.grains
+  _ = hold(edit body, vec2(0, 0), :pour, 2)
+  run(edit body, 4)
+
+  // Most of the 5,400 grains that are poured have landed.
+  expect body.mass.grains > before + 2700
 }
 
 // Presses on the moon, drags to `at`, and pours there for this many steps.
