@@ -12,7 +12,10 @@ pub const escape_distance = 170.0
 // Sunlight presses on loose gravel, and blows it out into a tail.
 const sun_push = vec3(0.3, 0.175, 0.0)
 
+// A seed stops growing once there are about enough grains to fill it. That's well over the number
+// at which a moon counts as gone, since those may all be strays, far from the middle.
 const seed_radius = 6.0
+const seed_grains = 2500
 
 pub fn fall(edit grain: Grain, field: Field, turning: Spin, seconds: F64) {
   if not grain.is_held {
@@ -27,8 +30,8 @@ pub fn fall(edit grain: Grain, field: Field, turning: Spin, seconds: F64) {
 pub fn pile_hit(grain: Grain, piles: [Size], heap: Mass, turning: Spin) -> Cell? {
   if grain.is_held { return none }
 
-  // With no moon left to land on, grains that meet at the middle clump together and seed a new one.
-  is_seed = heap.is_spent() and grain.at.length() < seed_radius
+  // With little left to land on, grains that meet at the middle clump together and seed a new moon.
+  is_seed = heap.grains < seed_grains and grain.at.length() < seed_radius
   bound = heap.reach + 1.0
   if not is_seed and grain.at.xy().length_squared() > bound * bound { return none }
   cell = grid.nearest(turning.to_moon(grain.at.xy()) + heap.center)
