@@ -66,6 +66,19 @@ test "the seasons start 2 seconds after the page opens, but never under a person
   expect world.season() is none
 }
 
+test "the seasons wait for a finger that stays down while another chooses New moon" {
+  var world = World(:ball, 1)
+  world.obey(:press(vec2(1, 1), :scoop))
+  world.obey(:start_over(:ball, 2))
+  run(edit world, 26)
+  expect world.season() is none
+
+  // The finger still has hold of the spin.
+  rate = world.moon.spin.rate
+  world.obey(:move(vec2(-1, 1)))
+  expect (world.moon.spin.rate - rate - 0.05).abs() < 0.001
+}
+
 test "a moon that's left alone sheds gravel, and gets it back within the year" {
   set_time_limit(5m)
   var world = World(:potato, 1)
