@@ -42,6 +42,13 @@ pub fn World.obey(edit self, order: Order) {
   // Every order puts nature off for 25 seconds, even one that replaces the whole world.
   claim identical(@nature_resumes_at, @time + 25.0)
 
+  // There's a hand from each press until its release, whatever else is asked for in between.
+  claim (@hand is not none) == match order {
+    :press(_, _) => true
+    :release => false
+    else => old @hand is not none
+  }
+
   match order {
     :press(at, tool) => @press(at * @view_radius, tool)
     :move(to) => if edit @hand is some(held) { held.move(edit @moon, to * @view_radius) }
@@ -71,6 +78,7 @@ pub fn World.step(edit self) {
   // No season moves on and no meteor falls until that wait is over, or while a pointer is pressed.
   claim identical(@time, old @time + 1.0 / 60.0)
   claim identical(@nature_resumes_at, old @nature_resumes_at)
+  claim (@hand is none) == (old @hand is none)
   claim before World.let_nature_work(_) {
     old @hand is none and old @time + 1.0 / 60.0 >= old @nature_resumes_at
   }
