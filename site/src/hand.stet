@@ -33,6 +33,9 @@ pub fn Hand.press(body: Moon, at: Vec2, tool: Tool) -> Hand {
   Hand { at, gesture: if is_on(body, at) { :using(tool) } else { :spinning } }
 }
 
+// The same gesture, with nothing in the scoop.
+pub fn Hand.afresh_at(self, at: Vec2) -> Hand { Hand { at, gesture: @gesture } }
+
 // A near miss counts, and so does the very middle, where a moon that's gone can be poured afresh.
 pub fn is_on(body: Moon, at: Vec2) -> Bool {
   place = body.spin.to_moon(at)

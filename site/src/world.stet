@@ -58,10 +58,16 @@ pub fn World.obey(edit self, order: Order) {
     }
     :set_spin(rate) => @moon.spin.set_rate(rate)
     :nudge_spin(change) => @moon.spin.set_rate(@moon.spin.rate + change)
-    :start_over(shape, seed) => self = World(shape, seed)
+    :start_over(shape, seed) => @start_over(shape, seed)
   }
 
   @nature_resumes_at = @time + patience_seconds
+}
+
+// A pointer that's still pressed stays where it is in the window, though the view starts over.
+fn World.start_over(edit self, shape: Shape, seed: u16) {
+  pressed = @hand.map(held => held.afresh_at(held.at * (close_view / @view_radius)))
+  self = World { ..World(shape, seed), hand: pressed }
 }
 
 fn World.press(edit self, at: Vec2, tool: Tool) {
