@@ -1,4 +1,5 @@
 import test_tabs { BrowserTab, TestColor, css, open_blank_tab, open_tab, wait }
+import ./hand { Tool }
 import ./shapes
 
 with test_tabs
@@ -214,6 +215,21 @@ test "a strike flashes where it hits, and leaves a bright crater" {
   expect grains(tab, "in-flight") > 3000
   watch(tab, 3s)
   expect weathered.b + 40 < color(tab, -15, -50).b < 240
+}
+
+test "every tool can be used with the keyboard alone" {
+  set_time_limit(10m)
+  tool = each(Tool.all)
+  tab = open_moon()
+  tab.type("Spin", "0")
+  (on_moon, escaped) = (grains(tab, "on-moon"), grains(tab, "escaped"))
+  tab.press("{Int(tool) + 1}")
+  tab.press("x")
+  wait(500ms)
+  match tool {
+    :scoop | :strike => expect grains(tab, "on-moon") < on_moon - 2000
+    :pour => expect grains(tab, "escaped") < escaped - 1000
+  }
 }
 
 test "the slope map shows the same ground as gentle at a slow spin, and steep at a fast one" {
