@@ -5,7 +5,8 @@ import widgets/dialog
 pub view About(children: view(), on.close) {
   <dialog.Dialog aria-label="About this moon" on.close={on.close()}>
     <div class="stack">
-      <h2>"Which way is down?"</h2>
+      // Otherwise Close gets the focus, and a short window opens at the end of the keys.
+      <h2 tabindex="-1" autofocus>"Which way is down?"</h2>
       <p>
         "You're above the pole of a heap of gravel that's held together only by its own weight. "
         "Gravity pulls each grain toward all the others, and spin flings it away from the middle. "

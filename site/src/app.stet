@@ -2,7 +2,7 @@
 import browser
 import gpu
 import graphics
-import ./controls { Toolbar }
+import ./controls { Cross, Toolbar }
 import ./hand { Hand }
 import ./impact
 import ./moon { Moon, step_seconds }
@@ -86,6 +86,7 @@ view Page() {
       <p>"Its own shape and spin decide which way is down."</p>
     </header>
     if @latest is some(latest) {
+      <Cross/>
       <Readout reading={latest} shows_slopes={controls.shows_slopes}/>
       <Toolbar rate={latest.rate} can_pour={latest.census.escaped > 0}/>
     }

@@ -232,6 +232,48 @@ test "every tool can be used with the keyboard alone" {
   }
 }
 
+fn middle_of_cross(tab: BrowserTab) -> (F64, F64) {
+  box = tab.bounding_box(css(".cross svg"))
+  ((box.x + box.width / 2.0).round(), (box.y + box.height / 2.0).round())
+}
+
+test "the keys carry a scoopful to the cross, and a pointer can take over from them" {
+  set_time_limit(10m)
+  tab = open_moon()
+  tab.type("Spin", "0")
+  expect tab.count(css(".cross")) == 0
+  tab.key_down("x")
+  tab.key_repeat("x")
+  tab.key_up("x")
+  wait(1s)
+  for _ in 0..12 { tab.press("shift+left") }
+  for _ in 0..4 { tab.press("shift+down") }
+  watch(tab, 1.5s)
+  expect middle_of_cross(tab) == (220.0, 392.0)
+  expect color(tab, -280, 112).r > 120 and grains(tab, "in-flight") > 7000
+
+  // The scoopful is dropped, and most of it lands. The rest swirls past the moon.
+  point(tab, 0, -250)
+  tab.pointer_down()
+  wait(5s)
+  expect tab.count(css(".cross")) == 0 and grains(tab, "in-flight") < 4000
+}
+
+test "a second press of the key stops the pouring" {
+  set_time_limit(10m)
+  tab = open_moon()
+  tab.type("Spin", "0")
+  before = grains(tab, "escaped")
+  for key in ["2", "x", "x"] {
+    tab.press(key)
+    wait(200ms)
+  }
+
+  escaped = grains(tab, "escaped")
+  wait(500ms)
+  expect grains(tab, "escaped") == escaped and escaped < before
+}
+
 test "the slope map shows the same ground as gentle at a slow spin, and steep at a fast one" {
   set_time_limit(10m)
   tab = open_moon()

@@ -15,8 +15,13 @@ var tool = Tool.scoop
 pub var shows_slopes = false
 pub var is_paused = false
 
-// The pointer that's pressed. Any other finger is ignored until this one lifts.
-var pressed_id: Int? = none
+// What's pressed on the scene. Any other finger is ignored until this one lifts.
+type Presser = pointer(id: Int) | keyboard
+var presser: Presser? = none
+
+// Where the keyboard uses the tool. It's only there once a key has asked for it.
+var cross: Vec2? = none
+const cross_step = 0.1
 
 pub fn take_orders() -> List<Order> { replace(edit @orders, []) }
 
@@ -25,28 +30,58 @@ fn place_of(event: PointerEvent) -> Vec2 {
   (vec2(event.x, event.y) * 2.0 - size) / max(min(size.x, size.y), 1.0)
 }
 
-pub fn press(event: PointerEvent) {
-  if event.button != 0 or @pressed_id is not none { return }
-  (@pressed_id, @is_paused) = (event.id, false)
-  @orders.push(:press(place_of(event), @tool))
+fn start_press(by: Presser, at: Vec2) {
+  (@presser, @is_paused) = (by, false)
+  @orders.push(:press(at, @tool))
 }
 
-pub fn move(event: PointerEvent) {
-  if @pressed_id == event.id { @orders.push(:move(place_of(event))) }
-}
-
-pub fn release(event: PointerEvent) {
-  if @pressed_id != event.id { return }
-  @pressed_id = none
+fn end_press(by: Presser) {
+  if @presser != by { return }
+  @presser = none
   @orders.push(:release)
 }
 
-type Key = choose(Tool) | clockwise | counterclockwise | slopes | pause
+pub fn press(event: PointerEvent) {
+  if event.button != 0 { return }
+  end_press(:keyboard)
+  @cross = none
+  if @presser is none { start_press(:pointer(event.id), place_of(event)) }
+}
+
+pub fn move(event: PointerEvent) {
+  if @presser == Presser.pointer(event.id) { @orders.push(:move(place_of(event))) }
+}
+
+pub fn release(event: PointerEvent) { end_press(:pointer(event.id)) }
+
+// One press of the key takes hold and the next lets go, so that nobody has to hold it down while
+// they move the cross. A strike is over at once.
+fn use_tool_at_cross() {
+  if @presser is not none { return end_press(:keyboard) }
+  at = @cross else vec2(0, 0)
+  @cross = at
+  start_press(:keyboard, at)
+  if @tool is :strike { end_press(:keyboard) }
+}
+
+fn move_cross(way: Vec2) {
+  wanted = (@cross else vec2(0, 0)) + way * cross_step
+  to = vec2(wanted.x.clamp(-1.0, 1.0), wanted.y.clamp(-1.0, 1.0))
+  @cross = to
+  if @presser == Presser.keyboard { @orders.push(:move(to)) }
+}
+
+type Key = choose(Tool) | use_tool | aim(way: Vec2) | clockwise | counterclockwise | slopes | pause
 
 const keys: List<shortcuts.Command<Key>> = [
   shortcuts.Command { id: :choose(:scoop), label: "Scoop", keys: "1" },
   shortcuts.Command { id: :choose(:pour), label: "Pour", keys: "2" },
   shortcuts.Command { id: :choose(:strike), label: "Strike", keys: "3" },
+  shortcuts.Command { id: :use_tool, label: "Use the tool at the cross, or let go", keys: "x" },
+  shortcuts.Command { id: :aim(vec2(-1, 0)), label: "Move the cross left", keys: "shift+left" },
+  shortcuts.Command { id: :aim(vec2(1, 0)), label: "Move the cross right", keys: "shift+right" },
+  shortcuts.Command { id: :aim(vec2(0, -1)), label: "Move the cross up", keys: "shift+up" },
+  shortcuts.Command { id: :aim(vec2(0, 1)), label: "Move the cross down", keys: "shift+down" },
   shortcuts.Command { id: :clockwise, label: "Spin more clockwise", keys: "right" },
   shortcuts.Command { id: :counterclockwise, label: "Spin more counterclockwise", keys: "left" },
   shortcuts.Command { id: :slopes, label: "Show or hide the slopes", keys: "s" },
@@ -59,6 +94,8 @@ pub fn hear_key(event: KeyEvent) {
   key = @listener.press(event, keys) else return
   match key {
     :choose(chosen) => @tool = chosen
+    :use_tool => if not event.repeat { use_tool_at_cross() }
+    :aim(way) => move_cross(way)
     :clockwise => @orders.push(:nudge_spin(0.02))
     :counterclockwise => @orders.push(:nudge_spin(-0.02))
     :slopes => @shows_slopes = not @shows_slopes
@@ -73,6 +110,14 @@ table hint(chosen: Tool, can_pour: Bool) -> Str {
   :pour   | true  => "Hold on the moon to pour escaped gravel, or drag away to put it in orbit."
   :pour   | false => "There's no escaped gravel left to pour. Fling some away, or spin it off."
   :strike | _     => "Tap the moon to blast a crater and shake its slopes loose."
+}
+
+pub view Cross() {
+  at = @cross else return
+
+  <div class="cross" style.translate="{at.x * 50.0}vmin {at.y * 50.0}vmin">
+    <Icon name={icons.crosshair}/>
+  </div>
 }
 
 view ToolButton(choice: Tool, children: view()) {
