@@ -16,6 +16,7 @@ import ./world { World }
 claim never uses Rubble.slide except [Moon.try_slide]
 claim never uses Rubble.launch except [Moon.throw]
 claim never uses Moon.throw except [Moon.try_slide, Hand.dig, impact.strike]
+claim never uses Rubble.new except [Moon.new]
 
 // Numbers that changed at every frame would be no easier to read, and would cost a layout each.
 const reading_ms = 60.0

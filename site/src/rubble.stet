@@ -19,6 +19,10 @@ pub type Rubble {
 } where piles.size == grid.cell_count
   claim @piles.sum() + @flying.size + @escaped == total
   claim every method except [slide] { @slid_from == old @slid_from }
+  // A grain leaves its pile only if it slides or is launched, even in a method that's added later.
+  claim every method except [launch] {
+    every cell: Cell { @held_or_slid(cell) >= (old self).held_or_slid(cell) }
+  }
 
 // The grains on a pile, and those that have slid off it. This falls if one leaves any other way.
 pub spec fn Rubble.held_or_slid(self, cell: Cell) -> Int {
