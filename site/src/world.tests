@@ -1,4 +1,5 @@
 import ./geometry { vec2 }
+import ./helpers { grains_in }
 
 fn drag(edit world: World, path: [Vec2]) {
   world.obey(:press(path[0], :scoop))
@@ -30,6 +31,14 @@ test "the view draws back while gravel is flying" {
   world.obey(:set_spin(0.7))
   run(edit world, 5)
   expect close_view + 15.0 < world.view_radius <= wide_view
+}
+
+test "ten seconds after the spin is set to 0.9, the arms reach the edge of the view" {
+  set_time_limit(5m)
+  var world = World(:potato, 1)
+  world.obey(:set_spin(0.9))
+  run(edit world, 10)
+  expect grains_in(world.moon.rubble.flying).count(grain => grain.at.xy().length() > 85.0) >= 1000
 }
 
 test "the seasons wait while a person works, and then go on" {
