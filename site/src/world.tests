@@ -41,6 +41,31 @@ test "ten seconds after the spin is set to 0.9, the arms reach the edge of the v
   expect grains_in(world.moon.rubble.flying).count(grain => grain.at.xy().length() > 85.0) >= 1000
 }
 
+// The grains in each ring of the sky that's 10 cells wide, from 50 cells out to 110.
+fn grains_by_ring(world: World) -> List<Int> {
+  distances = grains_in(world.moon.rubble.flying).map(grain => grain.at.xy().length())
+  List.filled_by(6, ring => distances.count(out => 0.0 <= out - F64(50 + ring * 10) < 10.0))
+}
+
+type FastPlay = set_once | held | held_while_scooping
+
+test "any moon's arms fade out past the edge of the view with no rim, however crowded the sky" {
+  set_time_limit(5m)
+  (shape, play) = (each(Shape.all), each(FastPlay.all))
+  var world = World(shape, 2)
+  world.obey(:set_spin(-0.9))
+  if play is :held_while_scooping { world.obey(:press(vec2(0, 0), :scoop)) }
+  for second in 1..=14 {
+    if play is not :set_once { world.obey(:set_spin(-0.9)) }
+    run(edit world, 1)
+    if second < 10 { continue }
+
+    rings = grains_by_ring(world)
+    expect rings.all(grains => grains > 200)
+    for ring in 1..rings.size { expect rings[ring] * 3 > rings[ring - 1] }
+  }
+}
+
 test "the seasons wait while a person works, and then go on" {
   var world = World(:ball, 1)
   world.obey(:set_spin(0.2))
