@@ -38,6 +38,9 @@ test "a scoop fills up, and carries its grains to where they're let go" {
   expect body.rubble.flying.size < 100
 }
 
+// The sky can't give up grains that are held, so it would never finish thinning them.
+expect scoop_capacity < 30_000
+
 test "a scoop that's dragged far away doesn't dig the moon around the grid's edge" {
   var body = Moon(:ball, 0.0)
   var held = Hand.press(body, vec2(0, 0), :scoop)

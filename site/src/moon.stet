@@ -17,8 +17,12 @@ import ./swarm { Grain }
 pub const steps_per_second = 60
 pub const step_seconds = 1.0 / F64(steps_per_second)
 
-// A browser can move about this many flying grains in each frame.
-const crowded_sky = 20_000
+// A browser has to move every flying grain in each frame, so the sky keeps no more than this many.
+const crowded_sky = 30_000
+
+// The arms begin this many cells past the moon's tips, and need this many grains to cross the view.
+const arms_margin = 10.0
+const thinnest_arms = 8000
 
 // The most cells that a grain rolls in the step in which it lands.
 const longest_roll = 12
@@ -81,6 +85,9 @@ pub fn Moon.step(edit self) {
   claim if old @rubble.flying.size == 0 and (old self).is_stable() {
     @rubble.piles == old @rubble.piles and @rubble.flying.size == 0
   }
+
+  // However much is shed, the sky ends the step within its limit.
+  claim @rubble.flying.size <= 30_000
 
   // The next step can try any pile that this one has left.
   claim every cell: Cell { @mass.cells.has(cell) == (@rubble.piles[cell] > 0) }
@@ -284,17 +291,22 @@ fn Moon.land(edit self, index: Size, cell: Cell) {
   for _ in 0..longest_roll { rolling = @try_slide(rolling) else return }
 }
 
-// While the sky is crowded, some grains that are well clear of the moon escape early.
+// A crowded sky gives up grains at random, so that the arms grow fainter the farther they've flown.
+// Those near the moon are spared, unless that would wear the arms down to a rim.
 fn Moon.thin_the_sky(edit self) {
   claim @rubble.piles == old @rubble.piles
-  claim @rubble.flying.size >= min(old @rubble.flying.size, 20_000)
-  claim @rubble.flying.size <= old @rubble.flying.size
+  claim @rubble.flying.size == min(old @rubble.flying.size, 30_000)
 
-  for _ in crowded_sky..@rubble.flying.size {
+  excess = @rubble.flying.size - crowded_sky
+  if excess <= 0 { return }
+  near = @mass.reach + arms_margin
+  in_arms = @rubble.flying.count(grain => flight.is_adrift_beyond(grain, near))
+  spared = if in_arms - excess >= thinnest_arms { near } else { 0.0 }
+
+  // This ends, since a scoop holds far fewer grains than crowd the sky.
+  while @rubble.flying.size > crowded_sky {
     index = @dice.below(@rubble.flying.size)
-    if flight.is_adrift_beyond(@rubble.flying.get(index), @mass.reach + 20.0) {
-      @rubble.lose(index)
-    }
+    if flight.is_adrift_beyond(@rubble.flying.get(index), spared) { @rubble.lose(index) }
   }
 }
 

@@ -38,6 +38,17 @@ fn hold_spin(edit moon: Moon, rate: F64, steps: Int) {
   }
 }
 
+test "40 seconds at the fastest spin never put over 32,000 grains in flight, or lose one" {
+  set_time_limit(5m)
+  var moon = Moon(each(Shape.all), 0.9)
+  for _ in 0..40 * 60 {
+    hold_spin(edit moon, 0.9, 1)
+    heap = moon.rubble
+    expect heap.flying.size <= 32_000
+    expect heap.piles.sum() + heap.flying.size + heap.escaped == 300_000
+  }
+}
+
 test "a ball that's spun into a ring stops shedding when it stops spinning" {
   set_time_limit(5m)
   var moon = Moon(:ball, 0.9)
@@ -76,14 +87,29 @@ test "a grain that's tossed gently falls back, and one that's hurled escapes" {
 
 test "a crowded sky is thinned, but not near the moon" {
   var moon = Moon(:ball, 0.0)
-  for k in 0..25_000 {
+  for k in 0..34_000 {
     at = geometry.vec3(if k % 5 == 0 { 40 } else { 100 }, 0, 0)
     moon.rubble.recall(Grain { at, velocity: Vec3.zero() })
   }
 
   for _ in 0..20 { moon.step() }
   expect moon.rubble.flying.size == crowded_sky
-  expect grains_in(moon.rubble.flying).count(grain => grain.at.x < 50.0) == 5000
+  expect grains_in(moon.rubble.flying).count(grain => grain.at.x < 50.0) == 6800
+}
+
+test "a sky that's crowded near the moon is thinned there too, but a scoopful is kept" {
+  var moon = Moon(:ball, 0.0)
+  for k in 0..34_000 {
+    at = geometry.vec3(if k < 4000 { 100 } else { 35 }, 0, 0)
+    moon.rubble.recall(Grain { at, velocity: Vec3.zero(), is_held: k >= 20_000 })
+  }
+
+  moon.step()
+  grains = grains_in(moon.rubble.flying)
+  expect (grains.size, grains.count(grain => grain.is_held)) == (30_000, 14_000)
+
+  // A fifth of the loose grains have gone, near and far alike.
+  expect 3100 < grains.count(grain => grain.at.x > 50.0) < 3300
 }
 
 test "spin cancels gravity where Kepler's third law says that it should" {

@@ -26,6 +26,15 @@ pub fn Swarm.get(self, index: Size) -> Grain {
   }
 }
 
+pub fn Swarm.count(self, is_counted: fn(Grain) -> Bool) -> Int {
+  var count = 0
+  for index in 0..@size {
+    if is_counted(@get(index)) { count += 1 }
+  }
+
+  count
+}
+
 pub fn Swarm.set(edit self, index: Size, grain: Grain) {
   first = index * stride
   @numbers[first] = F32(grain.at.x)

@@ -20,4 +20,5 @@ test "a swarm behaves as a plain list of grains does" (changes: List<Change>) {
   }
 
   expect grains_in(packed) == plain
+  expect packed.count(grain => grain.is_held) == plain.count(grain => grain.is_held)
 }
