@@ -66,6 +66,26 @@ test "any moon's arms fade out past the edge of the view with no rim, however cr
   }
 }
 
+// Presses Pour on the middle of a fresh ball, and drags most of the way to the window's edge.
+fn pouring_into_orbit() -> World {
+  var world = World(:ball, 1)
+  world.obey(:set_spin(0.2))
+  world.obey(:press(vec2(0, 0), :pour))
+  world.obey(:move(vec2(0, 0.9)))
+  world
+}
+
+test "pouring into orbit fills the sky to 20,000 grains, and no further" {
+  set_time_limit(5m)
+  var world = pouring_into_orbit(), most = 0
+  for _ in 0..16 * 60 {
+    world.step()
+    most = max(most, world.moon.rubble.flying.size)
+  }
+
+  expect most == 20_000
+}
+
 test "the seasons wait while a person works, and then go on" {
   var world = World(:ball, 1)
   world.obey(:set_spin(0.2))
