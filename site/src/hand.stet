@@ -113,6 +113,16 @@ fn Hand.hovering_over(self, body: Moon) -> Vec3 {
 }
 
 fn Hand.pour(self, edit body: Moon) {
+  // Into orbit, it pours only what fits under 20,000 in flight. Onto the moon, it never waits.
+  spec flying = old body.rubble.flying.size
+  spec wanted = min(45, old body.rubble.escaped)
+  claim body.rubble.flying.size
+    == if @is_clear_of(old body) {
+      max(flying, min(flying + wanted, 20_000))
+    } else {
+      flying + wanted
+    }
+
   (spout, drift) = (@hovering_over(body), @pouring_drift(body))
   for _ in 0..pouring_rate {
     spread = body.dice.in_disc()
@@ -120,13 +130,18 @@ fn Hand.pour(self, edit body: Moon) {
   }
 }
 
-// Poured grains keep pace with the ground below. Clear of the circle that the moon sweeps, they go
-// into orbit instead, however slowly it spins. They go round its way, or clockwise if it's still.
+// Whether the spout is outside the circle that the moon sweeps.
+fn Hand.is_clear_of(self, body: Moon) -> Bool {
+  @at.length() > max(body.mass.reach + spout_radius, brush_radius)
+}
+
+// Poured grains keep pace with the ground below. Clear of the moon, they go into orbit instead,
+// however slowly it spins. They go round its way, or clockwise if it's still.
 fn Hand.pouring_drift(self, body: Moon) -> Vec2 {
   distance = @at.length()
   pull = body.field.at(Vec3.of(body.spin.to_moon(@at), 0.0))
   orbital_speed = (pull.length() * distance).sqrt()
-  is_clear = distance > max(body.mass.reach + spout_radius, brush_radius)
+  is_clear = @is_clear_of(body)
   speed = if is_clear { orbital_speed } else { min(body.spin.rate.abs() * distance, orbital_speed) }
   @at.perpendicular().normalize_or_zero() * if body.spin.rate < 0.0 { -speed } else { speed }
 }

@@ -1,6 +1,7 @@
 import ./geometry { vec2 }
 import ./grid
 import ./helpers { grains_in, in_pieces, moved, run, turned_peanut }
+import ./impact
 
 fn hold(edit body: Moon, at: Vec2, tool: Tool, seconds: Int) -> Hand {
   var held = Hand.press(body, at, tool)
@@ -126,6 +127,39 @@ test "poured gravel can go right round a still moon" {
   }
 
   expect swept >= tau
+}
+
+// How many grains a step counts as escaped, beyond those that are about to pass 170 cells.
+fn step_and_count_vanished(edit body: Moon) -> Int {
+  leaving = body.rubble.flying.count(grain => (grain.at + grain.velocity / 60.0).length() > 169.999)
+  escaped = body.rubble.escaped
+  body.step()
+  max(body.rubble.escaped - escaped - leaving, 0)
+}
+
+// What else puts gravel in flight, once pouring into orbit has filled the sky.
+type Crowding = nothing | fast_spin | strikes | scoop | pouring_onto_the_moon
+
+test "no grain vanishes because of gravel that's poured into orbit, whatever else is flying" {
+  set_time_limit(5m)
+  crowding = each(Crowding.all)
+  var body = Moon(:peanut, 0.2), held = Hand.press(body, vec2(0, 0), :pour)
+  held.move(edit body, vec2(0, 60))
+  for step in 0..16 * 60 {
+    // None of these would crowd the sky by itself.
+    if step == 12 * 60 {
+      match crowding {
+        :nothing => {}
+        :fast_spin => body.spin.set_rate(0.9)
+        :strikes => for k in 0..4 { _ = impact.strike(edit body, vec2(F64(k) * 8.0, 0), 8.0) }
+        :scoop => held = Hand.press(body, vec2(0, 0), :scoop)
+        :pouring_onto_the_moon => held.move(edit body, vec2(0, 0))
+      }
+    }
+
+    held.step(edit body)
+    expect step_and_count_vanished(edit body) == 0
+  }
 }
 
 test "gravel that's poured over the moon keeps pace with the ground" {
