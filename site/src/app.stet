@@ -18,6 +18,9 @@ claim never uses Rubble.launch except [Moon.throw]
 claim never uses Moon.throw except [Moon.try_slide, Hand.dig, impact.strike]
 claim never uses Rubble.new except [Moon.new]
 
+// A grain is counted as escaped only when it's far away, or the sky is crowded.
+claim never uses Rubble.lose except [Moon.fly, Moon.thin_the_sky]
+
 // Numbers that changed at every frame would be no easier to read, and would cost a layout each.
 const reading_ms = 60.0
 

@@ -21,6 +21,9 @@ const fastest_fling = 24.0
 const digging_rate = 130
 const pouring_rate = 45
 
+// Pouring into orbit waits while this many grains are in flight.
+const full_sky = 20_000
+
 // A pointer that's pressed. `scooped` is how many grains it holds.
 pub type Hand {
   pub readonly at: Vec2,
@@ -123,11 +126,36 @@ fn Hand.pour(self, edit body: Moon) {
       flying + wanted
     }
 
+  // All that it adds is marked as poured, so it takes no other grain's room in the sky.
+  claim body.rubble.flying.poured() - old body.rubble.flying.poured()
+    == body.rubble.flying.size - flying
+
   (spout, drift) = (@hovering_over(body), @pouring_drift(body))
-  for _ in 0..pouring_rate {
+  for tried in 0..@room_to_pour(body) {
+    spec added = min(tried, old body.rubble.escaped)
+
+    invariant body.rubble.escaped == old body.rubble.escaped - added
+    invariant body.rubble.flying.size == flying + added
+    invariant body.rubble.flying.poured() == old body.rubble.flying.poured() + added
+
     spread = body.dice.in_disc()
-    body.recall(spout + Vec3.of(spread * spout_radius, 0.0), Vec3.of(drift + spread * 1.5, -4.0))
+    body.recall(
+      spout + Vec3.of(spread * spout_radius, 0.0),
+      Vec3.of(drift + spread * 1.5, -4.0),
+      is_poured: true,
+    )
   }
+}
+
+// How many grains it may pour in the next step.
+fn Hand.room_to_pour(self, body: Moon) -> Int {
+  if not @is_clear_of(body) { return pouring_rate }
+  (full_sky - body.rubble.flying.size).clamp(0, pouring_rate)
+}
+
+// A few grains land or escape in most steps, so a pour that only replaces those is waiting too.
+pub fn Hand.waits_for_room(self, body: Moon) -> Bool {
+  @gesture is :using(:pour) and @room_to_pour(body) < pouring_rate
 }
 
 // Whether the spout is outside the circle that the moon sweeps.

@@ -148,6 +148,7 @@ test "no grain vanishes because of gravel that's poured into orbit, whatever els
   for step in 0..16 * 60 {
     // None of these would crowd the sky by itself.
     if step == 12 * 60 {
+      expect body.rubble.flying.size > 19_900
       match crowding {
         :nothing => {}
         :fast_spin => body.spin.set_rate(0.9)
@@ -160,6 +161,39 @@ test "no grain vanishes because of gravel that's poured into orbit, whatever els
     held.step(edit body)
     expect step_and_count_vanished(edit body) == 0
   }
+}
+
+test "pouring into orbit waits while the sky is full, and goes on when there's room" {
+  set_time_limit(5m)
+  var body = Moon(:ball, 0.2), held = Hand.press(body, vec2(0, 0), :pour)
+  held.move(edit body, vec2(0, 50.4))
+  for step in 0..16 * 60 {
+    // 20,000 grains take over 444 steps, and a few that land on the way take one more.
+    expect held.waits_for_room(body) == (step >= 445)
+    held.step(edit body)
+    expect step_and_count_vanished(edit body) == 0
+  }
+
+  // Each grain that lands or escapes is replaced at the next step. Few do in the first lap.
+  var poured = 0
+  while poured < 1000 {
+    poured += 20_000 - body.rubble.flying.size
+    held.step(edit body)
+    expect body.rubble.flying.size == 20_000
+    body.step()
+  }
+}
+
+test "pouring onto the moon doesn't wait for a full sky" {
+  set_time_limit(5m)
+  var body = Moon(:ball, 0.2)
+  pour_at(edit body, vec2(0, -50.4), 8 * 60)
+  expect body.rubble.flying.size == 20_000
+
+  (middle, escaped) = (pile(body, 0, 0), body.rubble.escaped)
+  held = hold(edit body, vec2(0, 0), :pour, 2)
+  expect not held.waits_for_room(body)
+  expect body.rubble.escaped == escaped - 5400 and pile(body, 0, 0) > middle + 10
 }
 
 test "gravel that's poured over the moon keeps pace with the ground" {

@@ -18,6 +18,7 @@ pub const steps_per_second = 60
 pub const step_seconds = 1.0 / F64(steps_per_second)
 
 // A browser has to move every flying grain in each frame, so the sky keeps no more than this many.
+// Poured grains don't count, or pouring would make others vanish.
 const crowded_sky = 30_000
 
 // The arms begin this many cells past the moon's tips, and need this many grains to cross the view.
@@ -87,7 +88,7 @@ pub fn Moon.step(edit self) {
   }
 
   // However much is shed, the sky ends the step within its limit.
-  claim @rubble.flying.size <= 30_000
+  claim @rubble.flying.size - @rubble.flying.poured() <= 30_000
 
   // The next step can try any pile that this one has left.
   claim every cell: Cell { @mass.cells.has(cell) == (@rubble.piles[cell] > 0) }
@@ -252,8 +253,8 @@ pub fn Moon.throw(edit self, cell: Cell, kick: Vec3, head_start: F64 = 0.0, is_h
 }
 
 // Brings an escaped grain back into flight, if there is one.
-pub fn Moon.recall(edit self, at: Vec3, velocity: Vec3) {
-  @rubble.recall(Grain { at, velocity, look: @dice.roll() })
+pub fn Moon.recall(edit self, at: Vec3, velocity: Vec3, is_poured: Bool = false) {
+  @rubble.recall(Grain { at, velocity, look: @dice.roll(), is_poured })
 }
 
 pub fn Moon.shake(edit self, in_sky: Vec2, strength: F64) {
@@ -295,19 +296,28 @@ fn Moon.land(edit self, index: Size, cell: Cell) {
 // Those near the moon are spared, unless that would wear the arms down to a rim.
 fn Moon.thin_the_sky(edit self) {
   claim @rubble.piles == old @rubble.piles
-  claim @rubble.flying.size == min(old @rubble.flying.size, 30_000)
 
-  excess = @rubble.flying.size - crowded_sky
+  // No poured grain is given up, and how many others are doesn't depend on what's been poured.
+  spec poured = old @rubble.flying.poured()
+  claim @rubble.flying.poured() == poured
+  claim @rubble.flying.size - poured == min(old @rubble.flying.size - poured, 30_000)
+
+  limit = crowded_sky + @rubble.flying.poured()
+  excess = @rubble.flying.size - limit
   if excess <= 0 { return }
   near = @mass.reach + arms_margin
-  in_arms = @rubble.flying.count(grain => flight.is_adrift_beyond(grain, near))
+  in_arms = @rubble.flying.count(grain => can_give_up(grain, near))
   spared = if in_arms - excess >= thinnest_arms { near } else { 0.0 }
 
   // This ends, since a scoop holds far fewer grains than crowd the sky.
-  while @rubble.flying.size > crowded_sky {
+  while @rubble.flying.size > limit {
     index = @dice.below(@rubble.flying.size)
-    if flight.is_adrift_beyond(@rubble.flying.get(index), spared) { @rubble.lose(index) }
+    if can_give_up(@rubble.flying.get(index), spared) { @rubble.lose(index) }
   }
+}
+
+fn can_give_up(grain: Grain, beyond: F64) -> Bool {
+  not grain.is_poured and flight.is_adrift_beyond(grain, beyond)
 }
 
 // A tiny moon has so little inertia that each clump which landed would spin it apart again. So none

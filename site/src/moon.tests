@@ -112,6 +112,16 @@ test "a sky that's crowded near the moon is thinned there too, but a scoopful is
   expect 3100 < grains.count(grain => grain.at.x > 50.0) < 3300
 }
 
+test "a crowded sky keeps all that's been poured, beside its 30,000 other grains" {
+  var moon = Moon(:peanut, 0.0)
+  for k in 0..45_000 {
+    moon.recall(geometry.vec3(100, 0, 0), Vec3.zero(), is_poured: k % 5 == 0)
+  }
+
+  moon.step()
+  expect (moon.rubble.flying.size, moon.rubble.flying.poured()) == (39_000, 9000)
+}
+
 test "spin cancels gravity where Kepler's third law says that it should" {
   ball = Moon(:ball, 0.25)
   radius_cubed = F64(ball.mass.grains) / 3.0 / (4.0 / 3.0 * 3.1416)

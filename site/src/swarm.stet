@@ -3,18 +3,32 @@
 import ./geometry { Vec3, vec3 }
 
 // A grain in flight. It's placed against the stars, which don't turn, with the moon's center at 0.
-// `look` is a number from 0 to 1 that sets it apart from the others. One in a scoop `is_held`.
-pub data Grain { at: Vec3, velocity: Vec3, look: F64 = 0.5, is_held: Bool = false }
+// `look` is a number from 0 to 1 that sets it apart from the others. One in a scoop `is_held`, and
+// one that a person has poured `is_poured` until its flight ends.
+pub data Grain {
+  at: Vec3,
+  velocity: Vec3,
+  look: F64 = 0.5,
+  is_held: Bool = false,
+  is_poured: Bool = false,
+}
 
-// Each grain takes this many numbers, in the order of Grain's fields.
+// Each grain takes this many numbers, in the order of Grain's fields. `is_poured` is kept apart,
+// where proofs can count it.
 pub const stride = 8
 
-pub type Swarm { pub readonly size: Size = 0, pub readonly numbers: List<F32> = [] }
-  claim @numbers.size == @size * stride
+pub type Swarm {
+  pub readonly size: Size = 0,
+  pub readonly numbers: List<F32> = [],
+  are_poured: List<Bool> = [],
+}
+  claim @numbers.size == @size * stride and @are_poured.size == @size
 
 pub fn Swarm.new() -> Swarm { Swarm {} }
 
 pub fn Swarm.is_empty(self) -> Bool { @size == 0 }
+
+pub fn Swarm.poured(self) -> Int { @are_poured.count(is_poured => is_poured) }
 
 pub fn Swarm.get(self, index: Size) -> Grain {
   first = index * stride
@@ -23,6 +37,7 @@ pub fn Swarm.get(self, index: Size) -> Grain {
     velocity: vec3(@numbers[first + 3], @numbers[first + 4], @numbers[first + 5]),
     look: @numbers[first + 6],
     is_held: @numbers[first + 7] > 0,
+    is_poured: @are_poured[index],
   }
 }
 
@@ -45,10 +60,12 @@ pub fn Swarm.set(edit self, index: Size, grain: Grain) {
   @numbers[first + 5] = F32(grain.velocity.z)
   @numbers[first + 6] = F32(grain.look)
   @numbers[first + 7] = if grain.is_held { 1 } else { 0 }
+  @are_poured[index] = grain.is_poured
 }
 
 pub fn Swarm.push(edit self, grain: Grain) {
   @numbers.grow_by(stride, 0)
+  @are_poured.push(false)
   @size += 1
   @set(@size - 1, grain)
 }
@@ -60,4 +77,5 @@ pub fn Swarm.swap_remove(edit self, index: Size) {
   @set(index, @get(@size - 1))
   @size -= 1
   @numbers.truncate(@size * stride)
+  @are_poured.truncate(@size)
 }
