@@ -92,7 +92,11 @@ view Page() {
     if @latest is some(latest) {
       <Cross/>
       <Readout reading={latest} shows_slopes={controls.shows_slopes}/>
-      <Toolbar rate={latest.rate} can_pour={latest.census.escaped > 0}/>
+      <Toolbar
+        rate={latest.rate}
+        can_pour={latest.census.escaped > 0}
+        waits_to_pour={latest.waits_to_pour}
+      />
     }
     if @has_gpu == false {
       <p class="no-gpu">"This page needs a browser with WebGPU."</p>

@@ -201,6 +201,34 @@ test "poured gravel comes from the escaped grains, and lands bright" {
   expect grains(tab, "escaped") == 0 and tab.has_text(css(".hint"), "no escaped gravel left")
 }
 
+test "the hint says that the sky is full only while pouring into orbit waits" {
+  set_time_limit(10m)
+  tab = open_moon()
+  tab.click("New moon")
+  tab.click("Ball")
+  tab.type("Spin", "0.2")
+  tab.click("Pour")
+  point(tab, 0, 0)
+  tab.pointer_down()
+  point(tab, 0, -252)
+  wait(7s)
+  expect tab.has_text(css(".hint"), "Hold on the moon to pour")
+  wait(9s)
+  expect grains(tab, "in-flight") == 20_000 and tab.has_text(css(".hint"), "The sky is full.")
+
+  point(tab, 0, 0)
+  wait(200ms)
+  expect grains(tab, "in-flight") > 20_000
+    and tab.has_text(css(".hint"), "Hold on the moon to pour")
+
+  point(tab, 0, -252)
+  wait(200ms)
+  expect tab.has_text(css(".hint"), "The sky is full.")
+  tab.pointer_up()
+  wait(200ms)
+  expect tab.has_text(css(".hint"), "Hold on the moon to pour")
+}
+
 test "a strike flashes where it hits, and leaves a bright crater" {
   set_time_limit(10m)
   tab = open_moon()

@@ -105,11 +105,12 @@ pub fn hear_key(event: KeyEvent) {
 
 fn start_over(shape: Shape) { @orders.push(:start_over(shape, u16(Random.below(1000)))) }
 
-table hint(chosen: Tool, can_pour: Bool) -> Str {
-  :scoop  | _     => "Hold on the moon to scoop it, then drop the gravel or fling it."
-  :pour   | true  => "Hold on the moon to pour escaped gravel, or drag away to put it in orbit."
-  :pour   | false => "There's no escaped gravel left to pour. Fling some away, or spin it off."
-  :strike | _     => "Tap the moon to blast a crater and shake its slopes loose."
+table hint(chosen: Tool, can_pour: Bool, waits_to_pour: Bool) -> Str {
+  _       | _     | true => "The sky is full. Pouring will go on when there's room."
+  :scoop  | _     | _    => "Hold on the moon to scoop it, then drop the gravel or fling it."
+  :pour   | true  | _    => "Hold on the moon to pour escaped gravel, or drag away to put it in orbit."
+  :pour   | false | _    => "There's no escaped gravel left to pour. Fling some away, or spin it off."
+  :strike | _     | _    => "Tap the moon to blast a crater and shake its slopes loose."
 }
 
 pub view Cross() {
@@ -124,9 +125,11 @@ view ToolButton(choice: Tool, children: view()) {
   <button aria-pressed={@tool == choice} on.click={@tool = choice}>children()</button>
 }
 
-pub view Toolbar(rate: F64, can_pour: Bool) {
+pub view Toolbar(rate: F64, can_pour: Bool, waits_to_pour: Bool) {
   <div class="toolbar">
-    <p class="hint">{hint(@tool, can_pour)}<br/>"Drag around it to change its spin."</p>
+    <p class="hint">
+      {hint(@tool, can_pour, waits_to_pour)}<br/>"Drag around it to change its spin."
+    </p>
     <div class="segmented" role="group" aria-label="Tool">
       <ToolButton choice={:scoop}><Icon name={icons.shovel}/>"Scoop"</ToolButton>
       <ToolButton choice={:pour}><Icon name={icons.mountain}/>"Pour"</ToolButton>
