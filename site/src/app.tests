@@ -1,4 +1,5 @@
-import test_tabs { BrowserTab, TestColor, css, open_blank_tab, open_tab, wait }
+import test_tabs { BoundingBox, BrowserTab, TestColor, css, open_blank_tab, open_tab, wait }
+import ./geometry { vec2 }
 import ./hand { Tool }
 import ./shapes
 
@@ -364,6 +365,41 @@ test "on a phone the panels leave the moon clear, and a second finger doesn't dr
   tab.finger_up(finger: 2)
   wait(2s)
   expect grains(tab, "in-flight") >= 14_000
+}
+
+const sideways_phones = [(780, 360), (667, 375)]
+
+// How near a box comes to the middle of a window of this size.
+fn distance_from_middle(box: BoundingBox, width: Int, height: Int) -> F64 {
+  (x, y) = (F64(width) / 2.0, F64(height) / 2.0)
+  vec2(x - x.clamp(box.x, box.x + box.width), y - y.clamp(box.y, box.y + box.height)).length()
+}
+
+test "on a phone held sideways a peanut turns clear of the panels, and its lowest part is scooped" {
+  set_time_limit(10m)
+  (width, height) = each(sideways_phones)
+  tab = open_moon()
+  tab.resize(width, height)
+  tab.click("New moon")
+  tab.click("Peanut")
+
+  // The longest of the thousand peanuts reaches 52.8 cells, and the view reaches 56.
+  cell = F64(height) / 112.0
+  for panel in [".toolbar", ".hint", ".readout"] {
+    expect distance_from_middle(tab.bounding_box(css(panel)), width, height) > 54.0 * cell
+  }
+
+  // In a quarter of a turn its small end swings to the bottom, while a press keeps the view still.
+  tab.point_at(css("canvas"), F64(width) / 2.0, 1.0)
+  tab.pointer_down()
+  wait(4.1s)
+  tab.pointer_up()
+  tab.type("Spin", "0")
+  on_moon = grains(tab, "on-moon")
+  tab.point_at(css("canvas"), F64(width) / 2.0, F64(height) / 2.0 + 42.0 * cell)
+  tab.pointer_down()
+  wait(500ms)
+  expect grains(tab, "on-moon") < on_moon - 1500
 }
 
 test "a new moon has the shape that's chosen" {
