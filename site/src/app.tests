@@ -367,8 +367,6 @@ test "on a phone the panels leave the moon clear, and a second finger doesn't dr
   expect grains(tab, "in-flight") >= 14_000
 }
 
-const sideways_phones = [(780, 360), (667, 375)]
-
 // How near a box comes to the middle of a window of this size.
 fn distance_from_middle(box: BoundingBox, width: Int, height: Int) -> F64 {
   (x, y) = (F64(width) / 2.0, F64(height) / 2.0)
@@ -377,7 +375,7 @@ fn distance_from_middle(box: BoundingBox, width: Int, height: Int) -> F64 {
 
 test "on a phone held sideways a peanut turns clear of the panels, and its lowest part is scooped" {
   set_time_limit(10m)
-  (width, height) = each(sideways_phones)
+  (width, height) = each((780, 360), (667, 375))
   tab = open_moon()
   tab.resize(width, height)
   tab.click("New moon")
@@ -400,6 +398,47 @@ test "on a phone held sideways a peanut turns clear of the panels, and its lowes
   tab.pointer_down()
   wait(500ms)
   expect grains(tab, "on-moon") < on_moon - 1500
+}
+
+fn is_inside(inner: BoundingBox, outer: BoundingBox) -> Bool {
+  outer.x <= inner.x <= outer.x + outer.width - inner.width
+    and outer.y <= inner.y <= outer.y + outer.height - inner.height
+}
+
+test "any sideways phone shows every control and count, outside the circle that any moon fits in" {
+  set_time_limit(10m)
+  has_touch = each(false, true)
+  tab = open_blank_tab()
+  if has_touch { tab.add_touch_screen() }
+  tab.add_gpu()
+  tab.set_gpu_drawing(false)
+  tab.set_frame_rate(15)
+  tab.visit("/")
+
+  // The readout is at its tallest with a season and the key to the slopes.
+  wait(3s)
+  tab.click("Slopes")
+  expect tab.count(css(".season, .key")) == 2
+  for (width, height) in [(780, 360), (667, 375), (640, 360), (740, 300), (932, 430)] {
+    tab.resize(width, height)
+    window = BoundingBox { x: 0.0, y: 0.0, width: F64(width), height: F64(height) }
+    for tool in ["Scoop", "Pour", "Strike"] {
+      tab.click(tool)
+      for panel in tab.bounding_boxes(css(".toolbar, .hint, .readout")) {
+        expect is_inside(panel, window)
+        expect distance_from_middle(panel, width, height) >= F64(height) / 2.0 - 0.1
+      }
+    }
+
+    for (panel, parts, count) in [
+      (".toolbar", "button:not([role=menuitem]), input", 8),
+      (".readout", "dt, dd", 10),
+    ] {
+      boxes = tab.bounding_boxes(css("{panel} :is({parts})"))
+      expect boxes.size == count
+      expect boxes.all(box => box.width > 0.0 and is_inside(box, tab.bounding_box(css(panel))))
+    }
+  }
 }
 
 test "a new moon has the shape that's chosen" {

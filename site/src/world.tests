@@ -26,6 +26,19 @@ test "dragging straight outward, or moving without a press, leaves the spin alon
   expect world.moon.spin.rate == 0.5
 }
 
+test "a fresh moon stays within the circle that fits the window, however it has turned" {
+  set_time_limit(5m)
+
+  // These are the longest of each shape that New moon can make.
+  (shape, seed) =
+    each((Shape.potato, 187), (Shape.peanut, 875), (Shape.ball, 302), (Shape.clover, 535))
+  var world = World(shape, u16(seed))
+  for _ in 0..17 * 60 {
+    expect world.moon.mass.reach + 1.0 < world.view_radius
+    world.step()
+  }
+}
+
 test "the view draws back while gravel is flying" {
   var world = World(:potato, 1)
   world.obey(:set_spin(0.7))
