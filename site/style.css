@@ -18,3 +18,9 @@ canvas { position: fixed; inset: 0; width: 100%; height: 100%; touch-action: non
   .title h1 { font-size: 1.25rem; }
   .title p { display: none; }
 }
+
+/* On a phone held sideways, the panels stand beside the square that the moon turns in. */
+@media (max-height: 480px) and (min-aspect-ratio: 5/3) {
+  :root { --side-width: clamp(8.5rem, 50vw - 50vh - 0.25rem, 14rem); }
+  .title { display: none; }
+}

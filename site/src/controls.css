@@ -38,3 +38,19 @@
   filter: drop-shadow(0 0 1px black) drop-shadow(0 0 2px black);
   pointer-events: none;
 }
+
+@media (max-height: 480px) and (min-aspect-ratio: 5/3) {
+  .toolbar {
+    inset: auto auto 0.25rem 0.25rem;
+    gap: 0.1rem;
+    width: var(--side-width);
+    padding: 0.25rem;
+    font-size: 0.8rem;
+  }
+
+  .segmented, .spin { width: 100%; }
+  .segmented button { flex: 1; flex-direction: column; gap: 0; height: auto; padding: 0.25rem 0; font-size: 0.75rem; }
+  .spin, .switch { gap: 0.4rem; min-height: 2.25rem; margin: 0; padding-inline: 0.25rem; }
+  .spin input { flex: 1; width: 0; }
+  .hint { margin-bottom: 0.25rem; font-size: 0.75rem; line-height: 1.2; }
+}

@@ -38,9 +38,15 @@ dt { color: var(--tone, var(--muted-foreground)); font-size: inherit; }
   background: linear-gradient(to right, #1b3a8c, #17948f, #e3b53a, #e5392d) top / 100% 6px no-repeat;
 }
 
-@media (max-width: 640px) {
+@media (max-width: 640px) and (aspect-ratio < 5/3) {
   .readout { top: 3.2rem; right: 0.5rem; left: 0.5rem; width: auto; }
   .census { display: flex; justify-content: space-between; }
   .census > div { display: block; }
   .total { margin: 0; padding: 0; border: 0; }
+}
+
+@media (max-height: 480px) and (min-aspect-ratio: 5/3) {
+  .readout { inset: 0.25rem 0.25rem auto auto; width: var(--side-width); padding: 0.5rem; font-size: 0.75rem; }
+  .day dd { font-size: inherit; }
+  .mood { letter-spacing: 0; }
 }
