@@ -1,4 +1,4 @@
-import ./helpers { in_pieces, run }
+import ./helpers { in_pieces, moved, run }
 
 test "sunlight speeds a spin in either direction, and later slows it" {
   sign = each(1.0, -1.0)
@@ -7,6 +7,20 @@ test "sunlight speeds a spin in either direction, and later slows it" {
   expect (body.spin.rate * sign - 0.525).abs() < 0.001
   while year.season is :slowing { year.step(edit body) }
   expect (body.spin.rate * sign - 0.218).abs() < 0.001
+}
+
+test "the slowing season changes no pile of a still, settled ball" {
+  set_time_limit(5m)
+  var body = Moon(:ball, 0.0), year = Year { season: :slowing }
+  run(edit body, 30)
+  settled = copy body.rubble.piles
+  while year.season is :slowing {
+    year.step(edit body)
+    body.step()
+    expect moved(settled, body.rubble.piles) == 0
+  }
+
+  expect body.rubble.piles == settled
 }
 
 test "a clump of escaped gravel lands on the moon" {
