@@ -10,24 +10,32 @@ import ./swarm { Grain, Swarm }
 
 pub const total = 300_000
 
-// `slid_from` has the cell that each slide so far began at. Only proofs see it, so it isn't stored.
+// `laid_on`, `slid_from` and `launched_from` have a cell for each time so far that a grain has done
+// that. Only proofs see them, so they aren't stored.
 pub type Rubble {
   pub readonly piles: List<Size>,
   pub readonly flying: Swarm,
   pub readonly escaped: Size,
+  laid_on: ProofOnly<List<Cell>> = proof_only([]),
   pub readonly slid_from: ProofOnly<List<Cell>> = proof_only([]),
+  launched_from: ProofOnly<List<Cell>> = proof_only([]),
 } where piles.size == grid.cell_count
   claim @piles.sum() + @flying.size + @escaped == total
+  // A pile has every grain that was laid on it, but for those that slid or were launched. Any code
+  // that builds or changes a Rubble has to keep this, whether or not it's a method.
+  claim every cell: Cell {
+    @piles[cell] == times(@laid_on, cell) - times(@slid_from, cell) - times(@launched_from, cell)
+  }
   claim every method except [slide] { @slid_from == old @slid_from }
   // A grain leaves its pile only if it slides or is launched, even in a method that's added later.
   claim every method except [launch] {
     every cell: Cell { @held_or_slid(cell) >= (old self).held_or_slid(cell) }
   }
 
+spec fn times(cells: [Cell], cell: Cell) -> Int { cells.count(listed => listed == cell) }
+
 // The grains on a pile, and those that have slid off it. This falls if one leaves any other way.
-pub spec fn Rubble.held_or_slid(self, cell: Cell) -> Int {
-  @piles[cell] + @slid_from.count(from => from == cell)
-}
+pub spec fn Rubble.held_or_slid(self, cell: Cell) -> Int { @piles[cell] + times(@slid_from, cell) }
 
 pub data Census { on_moon: Int, in_flight: Int, escaped: Int }
 
@@ -42,6 +50,7 @@ fn Rubble.gather(edit self, cell: Cell, wanted: Size) {
   count = min(wanted, @escaped)
   @piles[cell] += count
   @escaped -= count
+  @laid_on = proof_only(@laid_on + List.filled(count, cell))
 }
 
 pub fn Rubble.census(self) -> Census {
@@ -91,8 +100,10 @@ pub fn Rubble.slide(edit self, cell: Cell, forces: Forces, grip: Grip) -> Headin
   if @piles[cell] == 0 { return none }
   descent = slope.steepest(@piles, cell, forces)
   if descent.steepness <= grip { return none }
+  next = grid.neighbor(cell, descent.heading)
   @piles[cell] -= 1
-  @piles[grid.neighbor(cell, descent.heading)] += 1
+  @piles[next] += 1
+  @laid_on = proof_only(@laid_on + [next])
   @slid_from = proof_only(@slid_from + [cell])
   descent.heading
 }
@@ -106,6 +117,7 @@ pub fn Rubble.launch(edit self, cell: Cell, grain: Grain) {
   if @piles[cell] == 0 { return }
   @piles[cell] -= 1
   @flying.push(grain)
+  @launched_from = proof_only(@launched_from + [cell])
 }
 
 // Lets the caller steer each grain in flight, but not add or remove one.
@@ -127,6 +139,7 @@ pub fn Rubble.land(edit self, index: Size, cell: Cell) {
 
   @flying.swap_remove(index)
   @piles[cell] += 1
+  @laid_on = proof_only(@laid_on + [cell])
 }
 
 // Gives up a flying grain as escaped. The last grain in flight takes over its index.
