@@ -27,6 +27,9 @@ pub type Year { pub readonly season: Season = :quickening, steps: Int = 0 }
 pub fn Year.new() -> Year { Year { steps: 30 * steps_per_second } }
 
 pub fn Year.step(edit self, edit body: Moon) {
+  // A season changes the spin or sends rain, and touches no pile itself.
+  claim body.rubble.piles == old body.rubble.piles
+
   rate = body.spin.rate
   match @season {
     :quickening => body.spin.set_rate(rate + sunlight_torque(rate) * step_seconds)

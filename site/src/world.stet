@@ -1,5 +1,6 @@
 // The moon, and all that happens to it.
 import ./geometry { Vec2 }
+import ./grid { Cell }
 import ./hand { Hand, Tool }
 import ./impact { Flash }
 import ./moon { Moon, step_seconds }
@@ -49,6 +50,10 @@ pub fn World.obey(edit self, order: Order) {
     else => old @hand is not none
   }
 
+  // Only a strike or a new moon changes a pile.
+  claim order is :press(_, :strike) | :start_over(_, _)
+    or @moon.rubble.piles == old @moon.rubble.piles
+
   match order {
     :press(at, tool) => @press(at * @view_radius, tool)
     :move(to) => if edit @hand is some(held) { held.move(edit @moon, to * @view_radius) }
@@ -94,6 +99,13 @@ pub fn World.step(edit self) {
 
   // Nothing is dug up unless the person is scooping.
   claim before Hand.dig(_, _) { old @hand is some(held) and held.gesture is :using(:scoop) }
+
+  // With no scoop and no meteor, a pile loses only the grains that slide off it.
+  claim if Hand.dig never called and impact.strike never called {
+    every cell: Cell {
+      @moon.rubble.held_or_slid(cell) >= (old @moon.rubble).held_or_slid(cell)
+    }
+  }
 
   @time += step_seconds
   if edit @hand is some(held) { held.step(edit @moon) } else { @frame_the_view() }
