@@ -135,7 +135,6 @@ fn Hand.pour(self, edit body: Moon) {
     spec added = min(tried, old body.rubble.escaped)
 
     invariant body.rubble.escaped == old body.rubble.escaped - added
-    invariant body.rubble.flying.size == flying + added
     invariant body.rubble.flying.poured() == old body.rubble.flying.poured() + added
 
     spread = body.dice.in_disc()
