@@ -4,6 +4,7 @@ import ./grid
 import ./moon { Moon }
 import ./rubble { Rubble }
 import ./swarm { Grain, Swarm }
+import ./world { World }
 
 pub fn run(edit moon: Moon, seconds: Int) {
   for _ in 0..seconds * 60 { moon.step() }
@@ -40,4 +41,23 @@ pub fn in_pieces(seed: u16, largest: F64) -> Moon {
   })
 
   Moon.of(heap, 0.0, seed)
+}
+
+pub fn has_same_grains(one: Rubble, other: Rubble) -> Bool {
+  one.piles == other.piles and one.flying == other.flying and one.escaped == other.escaped
+}
+
+// Whether two worlds have the same moon, season and view, down to the dice. Their waits may differ.
+pub fn is_same(one: World, other: World) -> Bool {
+  has_same_grains(one.moon.rubble, other.moon.rubble)
+    and one.moon.mass == other.moon.mass
+    and one.moon.field == other.moon.field
+    and one.moon.ground == other.moon.ground
+    and one.moon.lately_slid == other.moon.lately_slid
+    and one.moon.lately_shed == other.moon.lately_shed
+    and one.moon.spin == other.moon.spin
+    and one.moon.dice == other.moon.dice
+    and one.flashes == other.flashes
+    and one.year == other.year
+    and (one.view_radius, one.time) == (other.view_radius, other.time)
 }

@@ -33,7 +33,7 @@ pub type World {
   pub readonly flashes: List<Flash> = [],
   pub readonly view_radius: F64 = close_view,
   pub readonly time: F64 = 0.0,
-  year: Year = Year(),
+  pub readonly year: Year = Year(),
   nature_resumes_at: F64 = opening_seconds,
 }
 
@@ -73,6 +73,12 @@ pub fn World.obey(edit self, order: Order) {
 fn World.start_over(edit self, shape: Shape, seed: u16) {
   pressed = @hand.map(held => held.afresh_at(held.at * (close_view / @view_radius)))
   self = World { ..World(shape, seed), hand: pressed }
+}
+
+// Puts another world in this one's place, just as it was left, but for the wait and any press.
+pub fn World.bring_back(edit self, take kept: World) {
+  wait_ends_at = kept.time + patience_seconds
+  self = World { ..kept, hand: none, nature_resumes_at: wait_ends_at }
 }
 
 fn World.press(edit self, at: Vec2, tool: Tool) {
@@ -118,6 +124,11 @@ pub fn World.step(edit self) {
 // This is none while a person is at work on the moon.
 pub fn World.season(self) -> Season? {
   if @hand is none and @time >= @nature_resumes_at { @year.season } else { none }
+}
+
+// Whether the next step is the one in which the seasons take over.
+pub fn World.is_nature_about_to_resume(self) -> Bool {
+  @hand is none and @time < @nature_resumes_at <= @time + step_seconds
 }
 
 fn World.let_nature_work(edit self) {
