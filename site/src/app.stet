@@ -4,6 +4,7 @@ import gpu
 import graphics
 import ./controls { Cross, Toolbar }
 import ./hand { Hand }
+import ./history { History }
 import ./impact
 import ./moon { Moon, step_seconds }
 import ./picture/scene { Scene }
@@ -27,6 +28,7 @@ const reading_ms = 60.0
 var screen: HTMLCanvasElement? = none
 var has_gpu: Bool? = none
 var latest: Reading? = none
+var can_undo = false
 
 // A browser may take its GPU away, as after a long sleep, and then have none for a while.
 task find_gpu {
@@ -45,7 +47,7 @@ task find_gpu {
 task play {
   run while @screen is some(canvas)
 
-  var world = World(:potato, 1), scene = Scene()
+  var history = History(World(:potato, 1)), scene = Scene()
   var last_frame = await Window.next_frame(), unspent = step_seconds / 4.0
   var last_reading = last_frame - reading_ms
   loop {
@@ -56,20 +58,21 @@ task play {
       continue
     }
 
-    orders = controls.take_orders()
-    for order in orders { world.obey(order) }
+    requests = controls.take_requests()
+    was_asked = not requests.is_empty()
+    for (request, asked_at) in take requests { history.obey(request, asked_at) }
 
     // Steps are all the same length. A hidden tab gets no frames, so the gap is limited.
     if not controls.is_paused { unspent = min(unspent + elapsed, 4.25 * step_seconds) }
     while unspent >= step_seconds {
-      world.step()
+      history.step()
       unspent -= step_seconds
     }
 
     graphics.resize_to_display(canvas)
-    scene.draw(world, canvas, controls.shows_slopes)
-    if not orders.is_empty() or now - last_reading >= reading_ms {
-      (@latest, last_reading) = (Reading.of(world), now)
+    scene.draw(history.world, canvas, controls.shows_slopes)
+    if was_asked or now - last_reading >= reading_ms {
+      (@latest, @can_undo, last_reading) = (Reading.of(history.world), history.can_undo(), now)
     }
   }
 }
@@ -96,6 +99,7 @@ view Page() {
         rate={latest.rate}
         can_pour={latest.census.escaped > 0}
         waits_to_pour={latest.waits_to_pour}
+        can_undo={@can_undo}
       />
     }
     if @has_gpu == false {

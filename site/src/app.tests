@@ -348,6 +348,7 @@ test "the about box explains the moon, and lists the keys" {
   tab = open_moon()
   tab.click("About")
   expect tab.is_visible("Which way is down?") and tab.is_visible("Pause or play")
+  expect tab.has_text(css("dl.shortcuts"), "Undo")
   tab.click("Close")
   expect not tab.is_visible("Which way is down?")
 }
@@ -431,7 +432,7 @@ test "any sideways phone shows every control and count, outside the circle that 
     }
 
     for (panel, parts, count) in [
-      (".toolbar", "button:not([role=menuitem]), input", 8),
+      (".toolbar", "button:not([role=menuitem]), input", 9),
       (".readout", "dt, dd", 10),
     ] {
       boxes = tab.bounding_boxes(css("{panel} :is({parts})"))
@@ -469,4 +470,119 @@ test "a browser without WebGPU is told so" {
   tab = open_tab("/")
   wait(100ms)
   expect tab.is_visible("This page needs a browser with WebGPU.")
+}
+
+// For tests that look at no pixel. Nothing is drawn, and the window is small.
+fn open_undrawn(browser: Str = "tab") -> BrowserTab {
+  tab = open_blank_tab(browser)
+  tab.add_gpu()
+  tab.set_gpu_drawing(false)
+  tab.resize(780, 360)
+  tab.set_frame_rate(15)
+  tab.visit("/")
+  wait(200ms)
+  tab
+}
+
+fn choose_moon(tab: BrowserTab, shape: Str) {
+  tab.click("New moon")
+  tab.click(shape)
+}
+
+// The three counts, once the page has caught up.
+fn counts(tab: BrowserTab) -> (Int, Int, Int) {
+  wait(140ms)
+  (grains(tab, "on-moon"), grains(tab, "in-flight"), grains(tab, "escaped"))
+}
+
+test "Undo takes a strike's pale crater off the picture, and puts its grains back" {
+  set_time_limit(10m)
+  tab = open_moon()
+  choose_moon(tab, "Ball")
+  tab.type("Spin", "0")
+  watch(tab, 2s)
+  (before, weathered) = (counts(tab), color(tab, 15, 10))
+  tab.press("3")
+  tab.press("x")
+  watch(tab, 3s)
+  expect counts(tab) != before and color(tab, 15, 10).b > weathered.b + 40
+
+  tab.click("Undo")
+  watch(tab, 0s)
+  expect counts(tab) == before and (color(tab, 15, 10).b - weathered.b).abs() < 10
+}
+
+test "Undo takes a run of spin changes as one, by the clock even while the moon is paused" {
+  set_time_limit(10m)
+  tab = open_undrawn()
+  tab.press("p")
+  expect tab.is_disabled("Undo")
+  tab.type("Spin", "0.2")
+  wait(2s)
+  tab.focus("About")
+  for _ in 0..5 {
+    tab.press("right")
+    wait(200ms)
+  }
+
+  choose_moon(tab, "Clover")
+  for (key, rate) in [("ctrl+z", "0.3"), ("ctrl+z", "0.2"), ("ctrl+z", "0.5")] {
+    tab.press_in("Spin", key)
+    wait(140ms)
+    expect tab.value("Spin") == rate
+  }
+
+  expect tab.is_disabled("Undo")
+}
+
+test "Undo stops after ten, leaves the moon paused, and ends a press of the key" {
+  set_time_limit(10m)
+  tab = open_undrawn()
+  choose_moon(tab, "Ball")
+  tab.press("3")
+  var before_third = (0, 0, 0)
+  for strike in 1..=12 {
+    if strike == 3 { before_third = counts(tab) }
+    tab.press("x")
+    wait(200ms)
+    tab.press("p")
+  }
+
+  for _ in 0..10 { tab.click("Undo") }
+  expect counts(tab) == before_third and tab.is_disabled("Undo") and tab.is_visible("Play")
+  expect tab.attribute("Strike", "aria-pressed") == "true"
+
+  tab.press("1")
+  tab.press("x")
+  wait(1s)
+  tab.press("p")
+  expect counts(tab).1 > before_third.1 + 3000
+  tab.press("ctrl+z")
+  expect counts(tab) == before_third
+
+  // The strikes' gravel lands, and no more is dug up until the next press.
+  tab.press("p")
+  wait(2s)
+  in_flight = counts(tab).1
+  expect in_flight < before_third.1
+  tab.press("x")
+  wait(1s)
+  expect counts(tab).1 > in_flight + 5000
+}
+
+test "the seasons can be undone, and a reload forgets what there was to undo" {
+  set_time_limit(10m)
+  tab = open_undrawn()
+  wait(2.5s)
+  expect tab.count(css(".season")) == 1
+  tab.click("Undo")
+  wait(200ms)
+  expect tab.count(css(".season")) == 0 and tab.is_disabled("Undo")
+
+  tab.press("right")
+  wait(200ms)
+  expect tab.is_enabled("Undo")
+  tab.reload()
+  wait(200ms)
+  expect tab.is_disabled("Undo")
 }

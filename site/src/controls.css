@@ -16,6 +16,7 @@
 
 .spin, .switch { display: flex; align-items: center; gap: 0.6rem; margin: 0 0.5rem; }
 .spin input { width: 10rem; }
+.icons { display: flex; gap: 0.25rem; }
 
 .hint {
   position: absolute;
@@ -48,7 +49,9 @@
     font-size: 0.8rem;
   }
 
-  .segmented, .spin { width: 100%; }
+  .segmented, .spin, .icons { width: 100%; }
+  .icons { gap: 0; }
+  .icons button { flex: 1; width: 0; min-width: 0; padding: 0; }
   .segmented button { flex: 1; flex-direction: column; gap: 0; height: auto; padding: 0.25rem 0; font-size: 0.75rem; }
   .spin, .switch { gap: 0.4rem; min-height: 2.25rem; margin: 0; padding-inline: 0.25rem; }
   .spin input { flex: 1; width: 0; }

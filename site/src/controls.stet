@@ -1,4 +1,4 @@
-// The toolbar and the keys. They leave orders here, which the world takes once a frame.
+// The toolbar and the keys. They leave requests here, which the world takes once a frame.
 import icons { Icon }
 import widgets/menus
 import widgets/shortcuts
@@ -6,11 +6,12 @@ import widgets/tooltips
 import ./about { About }
 import ./geometry { Vec2, vec2 }
 import ./hand { Tool }
+import ./history { Request }
 import ./shapes { Shape }
 import ./spin
 import ./world { Order }
 
-var orders: List<Order> = []
+var requests: List<(Request, MonotonicTime)> = []
 var tool = Tool.scoop
 pub var shows_slopes = false
 pub var is_paused = false
@@ -23,7 +24,10 @@ var presser: Presser? = none
 var cross: Vec2? = none
 const cross_step = 0.1
 
-pub fn take_orders() -> List<Order> { replace(edit @orders, []) }
+pub fn take_requests() -> List<(Request, MonotonicTime)> { replace(edit @requests, []) }
+
+fn ask(take request: Request) { @requests.push((request, Clock.monotonic())) }
+fn give(order: Order) { ask(:order(order)) }
 
 fn place_of(event: PointerEvent) -> Vec2 {
   size = vec2(event.width, event.height)
@@ -32,13 +36,13 @@ fn place_of(event: PointerEvent) -> Vec2 {
 
 fn start_press(by: Presser, at: Vec2) {
   (@presser, @is_paused) = (by, false)
-  @orders.push(:press(at, @tool))
+  give(:press(at, @tool))
 }
 
 fn end_press(by: Presser) {
   if @presser != by { return }
   @presser = none
-  @orders.push(:release)
+  give(:release)
 }
 
 pub fn press(event: PointerEvent) {
@@ -49,7 +53,7 @@ pub fn press(event: PointerEvent) {
 }
 
 pub fn move(event: PointerEvent) {
-  if @presser == Presser.pointer(event.id) { @orders.push(:move(place_of(event))) }
+  if @presser == Presser.pointer(event.id) { give(:move(place_of(event))) }
 }
 
 pub fn release(event: PointerEvent) { end_press(:pointer(event.id)) }
@@ -68,10 +72,16 @@ fn move_cross(way: Vec2) {
   wanted = (@cross else vec2(0, 0)) + way * cross_step
   to = vec2(wanted.x.clamp(-1.0, 1.0), wanted.y.clamp(-1.0, 1.0))
   @cross = to
-  if @presser == Presser.keyboard { @orders.push(:move(to)) }
+  if @presser == Presser.keyboard { give(:move(to)) }
 }
 
-type Key = choose(Tool) | use_tool | aim(way: Vec2) | clockwise | counterclockwise | slopes | pause
+// The moon that comes back has no hand on it, so a pointer that's still down has nothing to let go.
+fn undo() {
+  @presser = none
+  ask(:undo)
+}
+
+type Key = choose(Tool) | use_tool | aim(way: Vec2) | clockwise | counterclockwise | slopes | pause | undo
 
 const keys: List<shortcuts.Command<Key>> = [
   shortcuts.Command { id: :choose(:scoop), label: "Scoop", keys: "1" },
@@ -86,6 +96,7 @@ const keys: List<shortcuts.Command<Key>> = [
   shortcuts.Command { id: :counterclockwise, label: "Spin more counterclockwise", keys: "left" },
   shortcuts.Command { id: :slopes, label: "Show or hide the slopes", keys: "s" },
   shortcuts.Command { id: :pause, label: "Pause or play", keys: "p" },
+  shortcuts.Command { id: :undo, label: "Undo", keys: "mod+z" },
 ]
 
 var listener = shortcuts.Listener()
@@ -96,14 +107,15 @@ pub fn hear_key(event: KeyEvent) {
     :choose(chosen) => @tool = chosen
     :use_tool => if not event.repeat { use_tool_at_cross() }
     :aim(way) => move_cross(way)
-    :clockwise => @orders.push(:nudge_spin(0.02))
-    :counterclockwise => @orders.push(:nudge_spin(-0.02))
+    :clockwise => give(:nudge_spin(0.02))
+    :counterclockwise => give(:nudge_spin(-0.02))
     :slopes => @shows_slopes = not @shows_slopes
     :pause => @is_paused = not @is_paused
+    :undo => undo()
   }
 }
 
-fn start_over(shape: Shape) { @orders.push(:start_over(shape, u16(Random.below(1000)))) }
+fn start_over(shape: Shape) { give(:start_over(shape, u16(Random.below(1000)))) }
 
 table hint(chosen: Tool, can_pour: Bool, waits_to_pour: Bool) -> Str {
   _       | _     | true => "The sky is full. Pouring will go on when there's room."
@@ -125,7 +137,7 @@ view ToolButton(choice: Tool, children: view()) {
   <button aria-pressed={@tool == choice} on.click={@tool = choice}>children()</button>
 }
 
-pub view Toolbar(rate: F64, can_pour: Bool, waits_to_pour: Bool) {
+pub view Toolbar(rate: F64, can_pour: Bool, waits_to_pour: Bool, can_undo: Bool) {
   <div class="toolbar">
     <p class="hint">
       {hint(@tool, can_pour, waits_to_pour)}<br/>"Drag around it to change its spin."
@@ -143,7 +155,7 @@ pub view Toolbar(rate: F64, can_pour: Bool, waits_to_pour: Bool) {
         max={spin.fastest}
         step="0.01"
         value={rate}
-        on.input={@orders.push(:set_spin(value))}
+        on.input={give(:set_spin(value))}
       />
     </label>
     <label class="switch">
@@ -155,10 +167,19 @@ pub view Toolbar(rate: F64, can_pour: Bool, waits_to_pour: Bool) {
         <menus.MenuItem on.click={start_over(shape)}>{shape.label}</menus.MenuItem>
       }
     </menus.Menu>
-    <PauseButton/>
-    <AboutButton/>
+    <div class="icons">
+      <UndoButton can_undo={can_undo}/>
+      <PauseButton/>
+      <AboutButton/>
+    </div>
     <tooltips.Tooltips/>
   </div>
+}
+
+view UndoButton(can_undo: Bool) {
+  <button class="ghost icon" aria-label="Undo" data-tip="Undo" disabled={not can_undo} on.click={undo()}>
+    <Icon name={icons.undo_2}/>
+  </button>
 }
 
 view PauseButton() {
