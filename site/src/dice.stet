@@ -1,10 +1,12 @@
 // Random numbers that a seed repeats. The library's generator works in 64 bits, which is slow in a
 // browser, and a step here draws thousands.
+import bytes { Bytes }
 import math { tau }
 import shading
 import ./geometry { Vec2, direction }
 
 pub type Dice { rolls: u32 }
+pub Dice is Bytes
 
 pub fn Dice.new(seed: u16) -> Dice { Dice { rolls: u32(seed) << 16 } }
 

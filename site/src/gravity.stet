@@ -1,6 +1,7 @@
 // A coarse gravity field, worked out from the heap itself. Each block of cells is lumped into one
 // upright rod, the rods' pulls are added up at each node of a lattice, and places between the nodes
 // get a blend. Places here turn with the moon, and are measured from its center.
+import bytes { Bytes }
 import math { pi }
 import ./geometry { Vec2, Vec3, vec2, vec3 }
 import ./grid
@@ -25,6 +26,7 @@ const blur = 2.0
 data Rod { at: Vec2, height: F64, grains: F64 }
 
 pub type Field { nodes: List<Vec3>, rods: List<Rod> = [], grains: F64 = 0.0, next_row: Int = 0 }
+pub Field is Bytes
 
 pub fn Field.new(piles: [Size], heap: Mass) -> Field {
   var field = Field { nodes: List.filled(across * across * layers, vec3(0, 0, 0)) }

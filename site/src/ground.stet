@@ -1,4 +1,5 @@
 // The state of the surface: how weathered each pile's top is, and how well it grips.
+import bytes { Bytes }
 import shading
 import ./geometry { Vec2, vec2 }
 import ./grid { Cell, Heading }
@@ -21,6 +22,7 @@ data Quake { center: Vec2, strength: F64, radius: F64 = 0.0 }
 
 pub type Ground { pub readonly patches: List<Patch>, quakes: List<Quake> = [] }
   where patches.size == grid.cell_count
+pub Ground is Bytes
 
 pub fn Ground.new() -> Ground { Ground { patches: List.filled(grid.cell_count, Patch {}) } }
 

@@ -7,7 +7,7 @@ import ./gravity { Field }
 import ./grid { Cell, Heading }
 import ./ground { Ground }
 import ./mass { Mass }
-import ./rubble { Rubble }
+import ./rubble { Rubble, SavedRubble }
 import ./shapes { Shape }
 import ./slide_rule
 import ./slope { Forces }
@@ -78,6 +78,46 @@ pub fn Moon.of(take heap: Rubble, rate: F64, seed: u16) -> Moon {
     ground: Ground(),
     spin: Spin(rate),
     dice: Dice(seed),
+  }
+}
+
+// All that a Moon has. Its mass and its gravity lag behind its piles, so working them out afresh
+// would start landslides that it wouldn't have had.
+pub data SavedMoon {
+  rubble: SavedRubble,
+  mass: Mass,
+  field: Field,
+  ground: Ground,
+  lately_slid: F64,
+  lately_shed: F64,
+  spin: Spin,
+  dice: Dice,
+}
+
+pub fn Moon.saved(self) -> SavedMoon {
+  SavedMoon {
+    rubble: @rubble.saved(),
+    mass: @mass,
+    field: @field,
+    ground: @ground,
+    lately_slid: @lately_slid,
+    lately_shed: @lately_shed,
+    spin: @spin,
+    dice: @dice,
+  }
+}
+
+// This is none if the grains don't add up.
+pub fn Moon.restore(take saved: SavedMoon) -> Moon? {
+  Moon {
+    rubble: try Rubble.restore(saved.rubble),
+    mass: saved.mass,
+    field: saved.field,
+    ground: saved.ground,
+    lately_slid: saved.lately_slid,
+    lately_shed: saved.lately_shed,
+    spin: saved.spin,
+    dice: saved.dice,
   }
 }
 

@@ -53,6 +53,22 @@ fn Rubble.gather(edit self, cell: Cell, wanted: Size) {
   @laid_on = proof_only(@laid_on + List.filled(count, cell))
 }
 
+// The grains as a file gives them, which may not add up.
+pub data SavedRubble { piles: List<Int>, flying: Swarm, escaped: Int }
+  where piles.size == grid.cell_count
+
+pub fn Rubble.saved(self) -> SavedRubble {
+  SavedRubble { piles: @piles.map(pile => Int(pile)), flying: @flying, escaped: @escaped }
+}
+
+// This is none if a count is negative, or the grains don't add up.
+pub fn Rubble.restore(take saved: SavedRubble) -> Rubble? {
+  SavedRubble { piles, flying, escaped } = take saved
+  if not (0 <= escaped <= total and piles.all(pile => 0 <= pile <= total)) { return none }
+  if piles.sum() + flying.size + escaped != total { return none }
+  Rubble { ..Rubble.new(cell => piles[cell]), flying, escaped }
+}
+
 pub fn Rubble.census(self) -> Census {
   claim result.on_moon + result.in_flight + result.escaped == 300_000
   claim result.on_moon >= 0 and result.in_flight >= 0 and result.escaped >= 0

@@ -1,5 +1,6 @@
 // What happens to a moon that's left alone. Sunlight on a lopsided body winds its spin up and down,
 // as it does to real asteroids over ages, and once a year the moon meets the gravel that it lost.
+import bytes { Bytes }
 import math { pi }
 import ./geometry { Vec2, Vec3, direction }
 import ./moon { Moon, step_seconds, steps_per_second }
@@ -22,6 +23,7 @@ const largest_clump = 3000
 const fall_seconds = 3.0
 
 pub type Year { pub readonly season: Season = :quickening, steps: Int = 0 }
+pub Year is Bytes
 
 // A new moon is already spinning fast, so its first season is well along.
 pub fn Year.new() -> Year { Year { steps: 30 * steps_per_second } }

@@ -1,4 +1,5 @@
 // How the moon turns. A positive rate is clockwise on the screen, in radians a second.
+import bytes { Bytes }
 import math { tau }
 import ./geometry { Vec2, direction, vec2 }
 
@@ -6,6 +7,7 @@ pub const fastest = 0.9
 
 // `facing` is the direction of the grid's x axis against the stars.
 pub type Spin { pub readonly rate: F64, pub readonly facing: Vec2 = vec2(1, 0), angle: F64 = 0.0 }
+pub Spin is Bytes
 
 pub fn Spin.new(rate: F64) -> Spin { Spin { rate } }
 

@@ -1,5 +1,6 @@
 // A list of flying grains, packed as plain numbers. In a browser a list of records is scattered
 // through memory, and moving and drawing 20,000 of those took most of a frame.
+import bytes { Bytes }
 import ./geometry { Vec3, vec3 }
 
 // A grain in flight. It's placed against the stars, which don't turn, with the moon's center at 0.
@@ -23,6 +24,7 @@ pub type Swarm {
   are_poured: List<Bool> = [],
 }
   claim @numbers.size == @size * stride and @are_poured.size == @size
+pub Swarm is Bytes
 
 pub fn Swarm.new() -> Swarm { Swarm {} }
 

@@ -1,9 +1,10 @@
 // The moon, and all that happens to it.
+import bytes { Bytes }
 import ./geometry { Vec2 }
 import ./grid { Cell }
 import ./hand { Hand, Tool }
 import ./impact { Flash }
-import ./moon { Moon, step_seconds }
+import ./moon { Moon, SavedMoon, step_seconds }
 import ./seasons { Season, Year }
 import ./shapes { Shape }
 
@@ -38,6 +39,25 @@ pub type World {
 }
 
 pub fn World.new(shape: Shape, seed: u16) -> World { World { moon: Moon(shape, shape.spin, seed) } }
+
+// All that a World has, but for the wait and any press.
+pub data SavedWorld { moon: SavedMoon, flashes: List<Flash>, view_radius: F64, time: F64, year: Year }
+pub SavedWorld is Bytes
+
+pub fn World.saved(self) -> SavedWorld {
+  SavedWorld { moon: @moon.saved(), flashes: @flashes, view_radius: @view_radius, time: @time, year: @year }
+}
+
+// This is none if the grains don't add up.
+pub fn World.restore(take saved: SavedWorld) -> World? {
+  World {
+    moon: try Moon.restore(saved.moon),
+    flashes: saved.flashes,
+    view_radius: saved.view_radius,
+    time: saved.time,
+    year: saved.year,
+  }
+}
 
 pub fn World.obey(edit self, order: Order) {
   // Every order puts nature off for 25 seconds, even one that replaces the whole world.
