@@ -38,6 +38,7 @@ pub fn pile_hit(grain: Grain, piles: [Size], heap: Mass, turning: Spin) -> Cell?
   if is_seed or grain.at.z.abs() < mass.height(piles[cell]) { cell } else { none }
 }
 
+// Every loose grain is adrift beyond 0, even one at the very middle, where a file may put it.
 pub fn is_adrift_beyond(grain: Grain, distance: F64) -> Bool {
-  not grain.is_held and grain.at.length_squared() > distance * distance
+  not grain.is_held and grain.at.length_squared() >= distance * distance
 }

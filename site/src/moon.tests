@@ -112,6 +112,13 @@ test "a sky that's crowded near the moon is thinned there too, but a scoopful is
   expect 3100 < grains.count(grain => grain.at.x > 50.0) < 3300
 }
 
+test "a sky is thinned even if all its grains are at the very middle" {
+  var moon = Moon(:ball, 0.0)
+  for _ in 0..31_000 { moon.recall(Vec3.zero(), Vec3.zero()) }
+  moon.thin_the_sky()
+  expect moon.rubble.flying.size == 30_000
+}
+
 test "a crowded sky keeps all that's been poured, beside its 30,000 other grains" {
   var moon = Moon(:peanut, 0.0)
   for k in 0..45_000 {
