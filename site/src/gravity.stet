@@ -6,6 +6,7 @@ import math { pi }
 import ./geometry { Vec2, Vec3, vec2, vec3 }
 import ./grid
 import ./mass { Mass }
+import ./rubble
 import ./slope { grains_per_cell }
 
 // A perfect ball of rubble would shed from its equator at this many radians a second.
@@ -19,6 +20,8 @@ pub const extent = 64
 const spacing = 4
 const across = 2 * extent / spacing + 1
 const layers = 11
+const node_count = across * across * layers
+const blocks = grid.width / spacing
 
 // A rod stands for a whole block, so its pull is blurred over about half of one.
 const blur = 2.0
@@ -29,15 +32,32 @@ pub type Field { nodes: List<Vec3>, rods: List<Rod> = [], grains: F64 = 0.0, nex
 pub Field is Bytes
 
 pub fn Field.new(piles: [Size], heap: Mass) -> Field {
-  var field = Field { nodes: List.filled(across * across * layers, vec3(0, 0, 0)) }
+  var field = Field { nodes: List.filled(node_count, vec3(0, 0, 0)) }
   for _ in 0..across { field.refresh_row(piles, heap) }
   field
 }
 
+// Whether a file's gravity is one that the page can run with. Its rods only matter for the rows
+// that they have yet to renew, so those are worked out and judged too.
+pub fn Field.is_sound(self) -> Bool {
+  if @nodes.size != node_count or @rods.size > blocks * blocks { return false }
+  if not (0 <= @next_row < across and 0.0 <= @grains <= F64(rubble.total)) { return false }
+  var renewed = copy self
+  while renewed.next_row != 0 { renewed.renew_row() }
+  @nodes.all(is_sound_pull) and renewed.nodes.all(is_sound_pull)
+}
+
+// All the grains there are can't pull half this hard, or away from the equator. A pull that did
+// could overflow the whole numbers in which the slope of a tall pile is measured.
+fn is_sound_pull(pull: Vec3) -> Bool { pull.length() <= 40.0 and pull.z <= 0.0 }
+
 // The heap changes slowly, so each step renews one row, and the whole field takes half a second.
 pub fn Field.refresh_row(edit self, piles: [Size], heap: Mass) {
   if @next_row == 0 { (@rods, @grains) = (lump(piles, heap), F64(heap.grains)) }
+  @renew_row()
+}
 
+fn Field.renew_row(edit self) {
   y = F64(@next_row * spacing - extent)
   for column in 0..across {
     for layer in 0..layers {
@@ -50,7 +70,6 @@ pub fn Field.refresh_row(edit self, piles: [Size], heap: Mass) {
 }
 
 fn lump(piles: [Size], heap: Mass) -> List<Rod> {
-  blocks = grid.width / spacing
   var rods = List.filled(blocks * blocks, Rod { at: vec2(0, 0), height: 0.0, grains: 0.0 })
   for cell in heap.cells {
     edit rod = rods[cell / grid.width / spacing * blocks + cell % grid.width / spacing]

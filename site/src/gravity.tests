@@ -158,3 +158,49 @@ test "on the surface of a small moon, gravity is weaker than it should be, but s
   expect error.mean_percent < percent and error.worst_percent < percent + 6.0
   expect error.mean_degrees < 6.0 and error.worst_degrees < 12.0
 }
+
+test "a file's gravity is refused if it's the wrong size, too strong or upward, or soon will be" {
+  good = Moon(:ball, 0.0).field
+  rod = Rod { at: vec2(0, 0), height: 0.2, grains: 300_000.0 }
+  expect good.is_sound() and Field { ..good, next_row: 5 }.is_sound()
+  for bad in [
+    Field { ..good, nodes: [] },
+    Field { ..good, next_row: across },
+    Field { ..good, next_row: -1 },
+    Field { ..good, grains: F64.nan() },
+    Field { ..good, nodes: List.filled(node_count, vec3(41, 0, 0)) },
+    Field { ..good, nodes: List.filled(node_count, vec3(0, 0, 1)) },
+    Field { ..good, next_row: 5, rods: [rod] },
+    Field { ..good, next_row: 5, rods: [Rod { ..rod, height: 0.0, grains: 1.0 }] },
+    Field { ..good, rods: List.filled(1601, good.rods[0]) },
+  ] {
+    expect not bad.is_sound()
+  }
+}
+
+test "the strongest gravity that a file may have overflows no slope, however tall the pile" {
+  pull = each(vec3(40, 0, 0), vec3(28, 28, 0), vec3(23, 23, -23), vec3(0, 0, -40))
+  tall = grid.cell_at(63, 63)
+  heap =
+    rubble.Rubble.new(cell => if cell == tall { 299_000 } else if cell % 160 == 62 { 1 } else { 0 })
+  var body = Moon.of(heap, 0.9, 1).saved()
+  body.mass.center = vec2(0, 0)
+  body.field = Field { nodes: List.filled(node_count, pull), grains: 300_000.0, next_row: 1 }
+  expect body.field.is_sound()
+
+  opened = Moon.restore(body) else panic("the grains add up")
+  for cell in opened.mass.cells {
+    expect slope.steepest(opened.rubble.piles, cell, opened.forces_on(cell)).steepness <= 1000
+  }
+}
+
+test "the whole heap pulls under half as hard as a file's gravity may, even as a ball or a tower" {
+  radius = each(0.5, 6.0, 15.0, 24.0, 28.0)
+  heap = rubble.Rubble.new(cell => {
+    squared = 1.0 - grid.offset(cell, vec2(0, 0)).length_squared() / (radius * radius)
+    (max(squared, 0.0).sqrt() * 143_000.0 / (radius * radius)).to_int_clamped(0, 300_000)
+  })
+
+  expect heap.escaped < 10_000
+  expect Moon.of(heap, 0.0, 1).field.nodes.all(pull => pull.length() < 20.0 and pull.z <= 0.0)
+}

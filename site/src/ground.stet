@@ -1,7 +1,7 @@
 // The state of the surface: how weathered each pile's top is, and how well it grips.
 import bytes { Bytes }
 import shading
-import ./geometry { Vec2, vec2 }
+import ./geometry { Vec2, vast, vec2 }
 import ./grid { Cell, Heading }
 import ./slope { Grip }
 
@@ -14,6 +14,9 @@ const weathering_seconds = 16.0
 pub const quake_speed = 45.0
 const quake_range = 110.0
 
+// Each quake costs a pass over the piles. To have this many takes over 200 strikes a second.
+const most_quakes = 500
+
 // `freshness` and `looseness` run from 0 to 1. `flow` is the way that grains have lately left.
 pub data Patch { freshness: F64 = 0.0, looseness: F64 = 0.0, flow: Vec2 = vec2(0, 0) }
 
@@ -25,6 +28,21 @@ pub type Ground { pub readonly patches: List<Patch>, quakes: List<Quake> = [] }
 pub Ground is Bytes
 
 pub fn Ground.new() -> Ground { Ground { patches: List.filled(grid.cell_count, Patch {}) } }
+
+// Whether a file's ground is one that the page can run with.
+pub fn Ground.is_sound(self) -> Bool {
+  @patches.all(patch => patch.is_sound())
+    and @quakes.size <= most_quakes
+    and @quakes.all(quake => quake.is_sound())
+}
+
+fn Patch.is_sound(self) -> Bool {
+  0.0 <= @freshness <= 1.0 and 0.0 <= @looseness <= 1.0 and @flow.length() <= vast
+}
+
+fn Quake.is_sound(self) -> Bool {
+  @center.length() <= vast and 0.0 <= @strength <= 1.0 and 0.0 <= @radius <= quake_range
+}
 
 // Some cells are rougher than others, which frays a landslide's edges.
 pub fn Ground.grip(self, cell: Cell) -> Grip {

@@ -1,12 +1,23 @@
 // A strike by something small and fast. It adds no grain of its own, but blasts a crater's worth
 // into flight, and shakes the whole moon.
-import ./geometry { Vec2, Vec3 }
+import ./geometry { Vec2, Vec3, vast }
 import ./moon { Moon }
 
 // The light of a strike. `age` is in seconds.
 pub data Flash { at: Vec2, radius: F64, age: F64 = 0.0 }
 
 pub const flash_seconds = 1.4
+
+// Each flash is drawn over most of the window. To have this many takes over 200 strikes a second.
+const most_flashes = 300
+
+// Whether a file's flashes are ones that the page can run with.
+pub fn are_sound(flashes: [Flash]) -> Bool {
+  flashes.size <= most_flashes
+    and flashes.all(flash => {
+      flash.at.length() <= vast and 1.0 <= flash.radius <= 10.0 and 0.0 <= flash.age <= flash_seconds
+    })
+}
 
 // Digs a crater at this place in the sky. A strike that misses the moon does nothing.
 pub fn strike(edit body: Moon, at: Vec2, radius: F64) -> Flash? {

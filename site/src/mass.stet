@@ -1,7 +1,11 @@
 // Where the moon's mass is, which decides the axis that it spins about and how hard it is to turn.
-import ./geometry { Vec2, vec2 }
+import ./geometry { Vec2, vast, vec2 }
 import ./grid { Cell }
+import ./rubble
 import ./slope { grains_per_cell }
+
+// The grid wraps around, so no cell is farther from the center than half of its diagonal.
+const farthest_pile = 114.0
 
 // `cells` are those that hold any grains, `center` is a place on the grid, and `reach` is how far
 // the farthest pile is from it. A grain weighs 1.
@@ -32,6 +36,15 @@ pub fn Mass.of(piles: [Size], near: Vec2) -> Mass {
   }
 
   Mass { cells, grains, center, inertia, reach: reach_squared.sqrt() }
+}
+
+// Whether a file's mass is one that the page can run with, until the next step works it out again.
+pub fn Mass.is_sound(self) -> Bool {
+  @cells.size <= grid.cell_count
+    and 0 <= @grains <= rubble.total
+    and @center.length() <= vast
+    and 0.0 <= @reach <= farthest_pile
+    and 0.0 <= @inertia <= F64(rubble.total) * farthest_pile * farthest_pile
 }
 
 // So few grains don't make a moon.

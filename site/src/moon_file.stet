@@ -1,14 +1,25 @@
 // A whole moon as bytes, for the shelf and for files. Every number keeps all of its bits.
 import bytes
+import ./geometry { vast }
+import ./impact
 import ./world { SavedWorld, World }
 
 const first_line = "Rubble moon\n"
 
+// With every grain in flight, a file has under 12 million bytes.
+pub const largest = 16_000_000
+
 pub table Refusal | words: Str {
+  too_large       | "It's too large to be a moon."
   not_a_moon      | "It isn't a moon."
   not_whole       | "It isn't a whole moon. It may be cut short or damaged, or from a newer page."
   negative_pile   | "It has a pile of less than nothing."
   wrong_total     | "Its grains don't add up to 300,000."
+  bad_spin        | "Its spin is one that no moon can have."
+  bad_flight      | "It has a flying grain whose place, speed or look the page can't run with."
+  bad_ground      | "Its ground has a value that the page can't run with."
+  bad_gravity     | "Its mass or its gravity has a value that the page can't run with."
+  bad_scene       | "Its season, clock, view or flashes have a value that the page can't run with."
 }
 
 pub fn write(world: World) -> List<u8> {
@@ -18,8 +29,27 @@ pub fn write(world: World) -> List<u8> {
 }
 
 pub fn read(contents: [u8]) -> World fails Refusal {
+  if contents.size > largest { fail Refusal.too_large }
   rest = contents.strip_prefix(first_line) else fail Refusal.not_a_moon
   saved = bytes.try_decode<SavedWorld>(rest) else fail Refusal.not_whole
   if saved.moon.rubble.piles.any(pile => pile < 0) { fail Refusal.negative_pile }
-  World.restore(saved) else fail Refusal.wrong_total
+  restored = World.restore(saved) else fail Refusal.wrong_total
+  if fault_in(restored) is some(fault) { fail fault }
+  restored
+}
+
+// Every test here is written so that what isn't a number fails it.
+fn fault_in(opened: World) -> Refusal? {
+  body = opened.moon
+  if not body.spin.is_sound() { return :bad_spin }
+  if not body.rubble.flying.is_sound() { return :bad_flight }
+  if not body.ground.is_sound() { return :bad_ground }
+  if not (0.0 <= body.lately_slid <= vast and 0.0 <= body.lately_shed <= vast) {
+    return :bad_ground
+  }
+
+  if not (body.mass.is_sound() and body.field.is_sound()) { return :bad_gravity }
+  if not (opened.year.is_sound() and impact.are_sound(opened.flashes)) { return :bad_scene }
+  if not (0.0 <= opened.time <= vast and 50.0 <= opened.view_radius <= 160.0) { return :bad_scene }
+  none
 }

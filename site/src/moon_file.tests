@@ -1,5 +1,9 @@
 import ./geometry { vec2 }
+import ./hand { Tool }
 import ./helpers { is_same }
+import ./shapes { Shape }
+import ./spin { Spin }
+import ./swarm { Grain }
 
 fn run(edit world: World, seconds: Int) {
   for _ in 0..seconds * 60 { world.step() }
@@ -99,4 +103,92 @@ test "a file whose grains don't add up is refused" {
 
   expect read(in_debt) fails Refusal.wrong_total
   expect read(hollow) fails Refusal.negative_pile
+}
+
+fn with_grain(change: fn(edit Grain)) -> List<u8> {
+  altered((edit saved) => {
+    var grain = saved.moon.rubble.flying.get(7)
+    change(edit grain)
+    saved.moon.rubble.flying.set(7, grain)
+  })
+}
+
+test "a file with a number that the page can't run with is refused, and the reason says where" {
+  bad = each(F64.nan(), F64.infinity(), -1e30, 1e30)
+  for (contents, reason) in [
+    (altered((edit saved) => saved.moon.spin = Spin(bad)), Refusal.bad_spin),
+    (with_grain((edit grain) => grain.at.x = bad), Refusal.bad_flight),
+    (with_grain((edit grain) => grain.velocity.z = bad), Refusal.bad_flight),
+    (altered((edit saved) => saved.moon.ground.cover(5, bad)), Refusal.bad_ground),
+    (altered((edit saved) => saved.moon.ground.start_quake(vec2(bad, 0), 1.0)), Refusal.bad_ground),
+    (altered((edit saved) => saved.moon.lately_shed = bad), Refusal.bad_ground),
+    (altered((edit saved) => saved.moon.mass.center.y = bad), Refusal.bad_gravity),
+    (altered((edit saved) => saved.moon.mass.reach = bad), Refusal.bad_gravity),
+    (altered((edit saved) => saved.moon.mass.inertia = bad), Refusal.bad_gravity),
+    (altered((edit saved) => saved.flashes[0].age = bad), Refusal.bad_scene),
+    (altered((edit saved) => saved.view_radius = bad), Refusal.bad_scene),
+    (altered((edit saved) => saved.time = bad), Refusal.bad_scene),
+  ] {
+    expect refusal_of(contents) == reason
+  }
+}
+
+fn refusal_of(contents: [u8]) -> Refusal? {
+  _ = read(contents) catch reason { return reason }
+  none
+}
+
+test "a file is refused for a spin of 5, a grain in no hand, too many strikes or too many bytes" {
+  expect read(altered((edit saved) => saved.moon.spin = Spin(5.0))) fails Refusal.bad_spin
+  expect read(altered((edit saved) => saved.moon.spin = Spin(-0.9))) succeeds
+  expect read(with_grain((edit grain) => grain.is_held = true)) fails Refusal.bad_flight
+  expect read(
+    altered((edit saved) => saved.flashes.grow_by(300, saved.flashes[0]))
+  ) fails Refusal.bad_scene
+  shaken = altered((edit saved) => {
+    for _ in 0..500 { saved.moon.ground.start_quake(vec2(0, 0), 1.0) }
+  })
+
+  expect read(shaken) fails Refusal.bad_ground
+  expect read(concat([first_line, List.filled(largest, u8(0))])) fails Refusal.too_large
+}
+
+type Play = press(x: i8, y: i8, Tool) | move(x: i8, y: i8) | spin(i8) | new_moon(Shape, u8)
+
+test "a moon is within the limits after any play, once it's let go" (plays: [Play; 5]) {
+  set_time_limit(10m)
+  var world = World(:clover, 1)
+  for play in plays {
+    world.obey(match play {
+      :press(x, y, tool) => :press(vec2(F64(x), F64(y)) / 160.0, tool)
+      :move(x, y) => :move(vec2(F64(x), F64(y)))
+      :spin(rate) => :set_spin(F64(rate) / 100.0)
+      :new_moon(shape, seed) => :start_over(shape, seed)
+    })
+
+    for _ in 0..3 { world.step() }
+  }
+
+  world.obey(:release)
+  expect is_same(read(write(world)), world)
+}
+
+test "a moon is within the limits as it's spun to nothing, and then as a year rains it back" {
+  set_time_limit(10m)
+  var world = World(:peanut, 1)
+  while not world.moon.mass.is_spent() {
+    for _ in 0..127 {
+      world.obey(:set_spin(0.9))
+      world.step()
+    }
+
+    expect read(write(world)) succeeds
+  }
+
+  for _ in 0..25 {
+    run(edit world, 4)
+    expect read(write(world)) succeeds
+  }
+
+  expect world.moon.mass.grains > 10_000
 }

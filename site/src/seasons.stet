@@ -28,6 +28,9 @@ pub Year is Bytes
 // A new moon is already spinning fast, so its first season is well along.
 pub fn Year.new() -> Year { Year { steps: 30 * steps_per_second } }
 
+// Whether a file's place in the seasons is one that a year has.
+pub fn Year.is_sound(self) -> Bool { 0 <= @steps < @season.seconds * steps_per_second }
+
 pub fn Year.step(edit self, edit body: Moon) {
   // A season changes the spin or sends rain, and touches no pile itself.
   claim body.rubble.piles == old body.rubble.piles

@@ -27,3 +27,8 @@ pub fn Spin.fling(self, place: Vec2) -> Vec2 { place * (@rate * @rate) }
 
 // How fast the ground moves past this place in the sky.
 pub fn Spin.ground_velocity(self, place: Vec2) -> Vec2 { vec2(-place.y, place.x) * @rate }
+
+// Whether a file's spin is one that the page can run with. Browsers round a sine differently.
+pub fn Spin.is_sound(self) -> Bool {
+  @rate.abs() <= fastest and @angle.abs() <= tau and (@facing - direction(@angle)).length() < 1e-9
+}

@@ -1,7 +1,7 @@
 // A list of flying grains, packed as plain numbers. In a browser a list of records is scattered
 // through memory, and moving and drawing 20,000 of those took most of a frame.
 import bytes { Bytes }
-import ./geometry { Vec3, vec3 }
+import ./geometry { Vec3, vast, vec3 }
 
 // A grain in flight. It's placed against the stars, which don't turn, with the moon's center at 0.
 // `look` is a number from 0 to 1 that sets it apart from the others. One in a scoop `is_held`, and
@@ -50,6 +50,13 @@ pub fn Swarm.count(self, is_counted: fn(Grain) -> Bool) -> Int {
   }
 
   count
+}
+
+// Whether a file's grains are ones that the page can run with. None may be held, since there'd be
+// no hand to let it go.
+pub fn Swarm.is_sound(self) -> Bool {
+  @numbers.all(number => F64(number).abs() <= vast)
+    and @count(grain => not grain.is_held and 0.0 <= grain.look <= 1.0) == @size
 }
 
 pub fn Swarm.set(edit self, index: Size, grain: Grain) {
