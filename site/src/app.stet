@@ -25,6 +25,9 @@ claim never uses Rubble.lose except [Moon.fly, Moon.thin_the_sky]
 // Numbers that changed at every frame would be no easier to read, and would cost a layout each.
 const reading_ms = 60.0
 
+// A file can make steps far slower than play does, and the page still has to hear Undo.
+const longest_catch_up = 250ms
+
 var screen: HTMLCanvasElement? = none
 var has_gpu: Bool? = none
 var latest: Reading? = none
@@ -64,9 +67,10 @@ task play {
 
     // Steps are all the same length. A hidden tab gets no frames, so the gap is limited.
     if not controls.is_paused { unspent = min(unspent + elapsed, 4.25 * step_seconds) }
+    deadline = Clock.monotonic() + longest_catch_up
     while unspent >= step_seconds {
       history.step()
-      unspent -= step_seconds
+      unspent = if Clock.monotonic() < deadline { unspent - step_seconds } else { 0.0 }
     }
 
     graphics.resize_to_display(canvas)

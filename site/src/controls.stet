@@ -81,7 +81,15 @@ fn undo() {
   ask(:undo)
 }
 
-type Key = choose(Tool) | use_tool | aim(way: Vec2) | clockwise | counterclockwise | slopes | pause | undo
+type Key =
+  | choose(Tool)
+  | use_tool
+  | aim(way: Vec2)
+  | clockwise
+  | counterclockwise
+  | slopes
+  | pause
+  | undo
 
 const keys: List<shortcuts.Command<Key>> = [
   shortcuts.Command { id: :choose(:scoop), label: "Scoop", keys: "1" },
@@ -177,7 +185,13 @@ pub view Toolbar(rate: F64, can_pour: Bool, waits_to_pour: Bool, can_undo: Bool)
 }
 
 view UndoButton(can_undo: Bool) {
-  <button class="ghost icon" aria-label="Undo" data-tip="Undo" disabled={not can_undo} on.click={undo()}>
+  <button
+    class="ghost icon"
+    aria-label="Undo"
+    data-tip="Undo"
+    disabled={not can_undo}
+    on.click={undo()}
+  >
     <Icon name={icons.undo_2}/>
   </button>
 }

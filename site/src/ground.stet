@@ -25,6 +25,7 @@ data Quake { center: Vec2, strength: F64, radius: F64 = 0.0 }
 
 pub type Ground { pub readonly patches: List<Patch>, quakes: List<Quake> = [] }
   where patches.size == grid.cell_count
+
 pub Ground is Bytes
 
 pub fn Ground.new() -> Ground { Ground { patches: List.filled(grid.cell_count, Patch {}) } }

@@ -13,10 +13,9 @@ const most_flashes = 300
 
 // Whether a file's flashes are ones that the page can run with.
 pub fn are_sound(flashes: [Flash]) -> Bool {
-  flashes.size <= most_flashes
-    and flashes.all(flash => {
-      flash.at.length() <= vast and 1.0 <= flash.radius <= 10.0 and 0.0 <= flash.age <= flash_seconds
-    })
+  flashes.size <= most_flashes and flashes.all(flash => {
+    flash.at.length() <= vast and 1.0 <= flash.radius <= 10.0 and 0.0 <= flash.age <= flash_seconds
+  })
 }
 
 // Digs a crater at this place in the sky. A strike that misses the moon does nothing.

@@ -28,6 +28,10 @@ const thinnest_arms = 8000
 // The most cells that a grain rolls in the step in which it lands.
 const longest_roll = 12
 
+// Play lands at most a scoopful or so at once, but a file can land every grain, and rolling them
+// all would hang the page. Any more than this many in a step wait for their turn to slide.
+const most_rolling = 30_000
+
 // `lately_slid` and `lately_shed` count grains, and forget them over about half a second.
 pub type Moon {
   pub readonly rubble: Rubble,
@@ -309,18 +313,20 @@ fn Moon.fly(edit self) {
   }
 
   @rubble.steer((edit grain) => flight.fall(edit grain, @field, @spin, step_seconds))
+  var landed = 0
   for index in reverse 0..@rubble.flying.size {
     grain = @rubble.flying.get(index)
     if flight.pile_hit(grain, @rubble.piles, @mass, @spin) is some(cell) {
-      @land(index, cell)
+      @land(index, cell, roll: if landed < most_rolling { longest_roll } else { 0 })
+      landed += 1
     } else if flight.is_adrift_beyond(grain, flight.escape_distance) {
       @rubble.lose(index)
     }
   }
 }
 
-// A grain that lands drags the ground along with it.
-fn Moon.land(edit self, index: Size, cell: Cell) {
+// A grain that lands drags the ground along with it. `roll` is the most cells that it then rolls.
+fn Moon.land(edit self, index: Size, cell: Cell, roll: Int = longest_roll) {
   grain = @rubble.flying.get(index)
   skid = grain.velocity.xy() - @spin.ground_velocity(grain.at.xy())
   @add_angular_momentum(grain.at.xy().cross(skid))
@@ -329,7 +335,7 @@ fn Moon.land(edit self, index: Size, cell: Cell) {
 
   // It rolls on at once if it can. If it waited for its turn, a downpour would build a spire.
   var rolling = cell
-  for _ in 0..longest_roll { rolling = @try_slide(rolling) else return }
+  for _ in 0..roll { rolling = @try_slide(rolling) else return }
 }
 
 // A crowded sky gives up grains at random, so that the arms grow fainter the farther they've flown.

@@ -250,3 +250,13 @@ test "a grain is shed if it slides off the rim where spin beats gravity, or 62 c
   expect not is_shed_from(0.4, 40.0, 1) and not is_shed_from(0.4, 44.0, 2)
   expect is_shed_from(0.0, 63.0, 2) and not is_shed_from(0.0, 61.0, 1)
 }
+
+test "of 34,000 grains that land at once, 30,000 roll on and the rest wait where they fell" {
+  set_time_limit(2m)
+  var moon = Moon(:ball, 0.0)
+  for _ in 0..34_000 { moon.recall(geometry.vec3(0, 0, 1), Vec3.zero()) }
+  expect moon.rubble.flying.size == 34_000
+  moon.fly()
+  expect moon.rubble.flying.is_empty()
+  expect 4000 < moon.rubble.piles[grid.nearest(moon.mass.center)] < 4500
+}

@@ -1,6 +1,8 @@
-import ./geometry { vec2 }
+import ./geometry { vec2, vec3 }
 import ./hand { Tool }
 import ./helpers { is_same }
+import ./moon { Moon }
+import ./rubble { Rubble }
 import ./shapes { Shape }
 import ./spin { Spin }
 import ./swarm { Grain }
@@ -191,4 +193,52 @@ test "a moon is within the limits as it's spun to nothing, and then as a year ra
   }
 
   expect world.moon.mass.grains > 10_000
+}
+
+type Extreme = tower | flat_and_shaken | all_landing | all_poured_far_and_fast
+
+fn extreme_moon(kind: Extreme) -> Moon {
+  heap = Rubble.new(cell => match kind {
+    :tower => if cell == 0 { 300_000 } else { 0 }
+    :flat_and_shaken => 11
+    :all_landing | :all_poured_far_and_fast => 0
+  })
+
+  var body = Moon.of(heap, 0.9, 1)
+  match kind {
+    :tower => {}
+    :flat_and_shaken => for _ in 0..500 { body.shake(vec2(0, 0), 1.0) }
+    :all_landing => for _ in 0..300_000 { body.recall(vec3(0, 0, 0), vec3(0, 0, 0)) }
+    :all_poured_far_and_fast => for k in 0..300_000 {
+      body.recall(vec3(F64(k), 0, 0), vec3(F64(k % 2) * 1e9, 0, 0), is_poured: true)
+    }
+  }
+
+  body
+}
+
+test "a file at the very limits opens, and takes every tool" {
+  set_time_limit(5m)
+  contents = altered((edit saved) => saved.moon = extreme_moon(each(Extreme.all)).saved())
+  expect contents.size < 12_000_000
+  var world = brought_back(read(contents))
+  for tool in Tool.all {
+    world.obey(:press(vec2(0, 0), tool))
+    for _ in 0..2 { world.step() }
+    world.obey(:release)
+  }
+
+  heap = world.moon.rubble
+  expect heap.piles.sum() + heap.flying.size + heap.escaped == 300_000
+  expect world.moon.spin.is_sound() and heap.flying.is_sound() and world.moon.field.is_sound()
+}
+
+test "a damaged file is refused or runs, and never panics" (damage: [(u32, u8); 3]) {
+  set_time_limit(5m)
+  var contents = write(busy_world())
+  for (at, byte) in damage { contents[Int(at *% 2_654_435_761) % contents.size] = byte }
+  var world = brought_back(read(contents) catch _ { return })
+  for _ in 0..3 { world.step() }
+  heap = world.moon.rubble
+  expect heap.piles.sum() + heap.flying.size + heap.escaped == 300_000
 }

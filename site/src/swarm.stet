@@ -24,6 +24,7 @@ pub type Swarm {
   are_poured: List<Bool> = [],
 }
   claim @numbers.size == @size * stride and @are_poured.size == @size
+
 pub Swarm is Bytes
 
 pub fn Swarm.new() -> Swarm { Swarm {} }

@@ -41,11 +41,24 @@ pub type World {
 pub fn World.new(shape: Shape, seed: u16) -> World { World { moon: Moon(shape, shape.spin, seed) } }
 
 // All that a World has, but for the wait and any press.
-pub data SavedWorld { moon: SavedMoon, flashes: List<Flash>, view_radius: F64, time: F64, year: Year }
+pub data SavedWorld {
+  moon: SavedMoon,
+  flashes: List<Flash>,
+  view_radius: F64,
+  time: F64,
+  year: Year,
+}
+
 pub SavedWorld is Bytes
 
 pub fn World.saved(self) -> SavedWorld {
-  SavedWorld { moon: @moon.saved(), flashes: @flashes, view_radius: @view_radius, time: @time, year: @year }
+  SavedWorld {
+    moon: @moon.saved(),
+    flashes: @flashes,
+    view_radius: @view_radius,
+    time: @time,
+    year: @year,
+  }
 }
 
 // This is none if the grains don't add up.
