@@ -7,10 +7,12 @@ import ./hand { Hand }
 import ./history { History }
 import ./impact
 import ./moon { Moon, step_seconds }
+import ./moon_file
 import ./picture/scene { Scene }
 import ./reading { Reading }
 import ./readout { Readout }
 import ./rubble { Rubble }
+import ./shelf { Shelf }
 import ./world { World }
 
 // Whatever the page does, a grain leaves its pile only by the slide rule, a scoop or a strike.
@@ -18,6 +20,7 @@ claim never uses Rubble.slide except [Moon.try_slide]
 claim never uses Rubble.launch except [Moon.throw]
 claim never uses Moon.throw except [Moon.try_slide, Hand.dig, impact.strike]
 claim never uses Rubble.new except [Moon.new]
+claim never uses Rubble.restore except [moon_file.read]
 
 // A grain is counted as escaped only when it's far away, or the sky is crowded.
 claim never uses Rubble.lose except [Moon.fly, Moon.thin_the_sky]
@@ -56,17 +59,18 @@ task play {
   loop {
     now = await Window.next_frame()
     elapsed = (now - replace(edit last_frame, now)) / 1000.0
+    requests = controls.take_requests()
+    was_asked = not requests.is_empty()
+    for (request, asked_at) in take requests { history.obey(request, asked_at) }
+    controls.show_to_shelf(history.world)
     if @has_gpu != true {
       scene = Scene()
       continue
     }
 
-    requests = controls.take_requests()
-    was_asked = not requests.is_empty()
-    for (request, asked_at) in take requests { history.obey(request, asked_at) }
-
     // Steps are all the same length. A hidden tab gets no frames, so the gap is limited.
-    if not controls.is_paused { unspent = min(unspent + elapsed, 4.25 * step_seconds) }
+    is_still = controls.is_paused or controls.is_shelf_open
+    if not is_still { unspent = min(unspent + elapsed, 4.25 * step_seconds) }
     deadline = Clock.monotonic() + longest_catch_up
     while unspent >= step_seconds {
       history.step()
@@ -106,6 +110,7 @@ view Page() {
         can_undo={@can_undo}
       />
     }
+    if controls.is_shelf_open { <Shelf/> }
     if @has_gpu == false {
       <p class="no-gpu">"This page needs a browser with WebGPU."</p>
     }

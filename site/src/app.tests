@@ -1,6 +1,7 @@
 import test_tabs { BoundingBox, BrowserTab, TestColor, css, open_blank_tab, open_tab, wait }
 import ./geometry { vec2 }
 import ./hand { Tool }
+import ./page_helpers { choose_moon, counts, grains, open_undrawn }
 import ./shapes
 
 with test_tabs
@@ -41,10 +42,6 @@ fn color(tab: BrowserTab, x: Int, y: Int) -> TestColor {
     g: pixels.sum(pixel => pixel.g) / pixels.size,
     b: pixels.sum(pixel => pixel.b) / pixels.size,
   }
-}
-
-fn grains(tab: BrowserTab, kind: Str) -> Int {
-  tab.texts(css(".{kind} dd"))[0].replace(",", "").to_int() else panic("a count isn't a number")
 }
 
 fn point(tab: BrowserTab, x: Int, y: Int) {
@@ -349,6 +346,7 @@ test "the about box explains the moon, and lists the keys" {
   tab.click("About")
   expect tab.is_visible("Which way is down?") and tab.is_visible("Pause or play")
   expect tab.has_text(css("dl.shortcuts"), "Undo")
+  expect tab.has_text(css("dl.shortcuts"), "Open the shelf")
   tab.click("Close")
   expect not tab.is_visible("Which way is down?")
 }
@@ -432,7 +430,7 @@ test "any sideways phone shows every control and count, outside the circle that 
     }
 
     for (panel, parts, count) in [
-      (".toolbar", "button:not([role=menuitem]), input", 9),
+      (".toolbar", "button:not([role=menuitem]), input", 10),
       (".readout", "dt, dd", 10),
     ] {
       boxes = tab.bounding_boxes(css("{panel} :is({parts})"))
@@ -470,29 +468,6 @@ test "a browser without WebGPU is told so" {
   tab = open_tab("/")
   wait(100ms)
   expect tab.is_visible("This page needs a browser with WebGPU.")
-}
-
-// For tests that look at no pixel. Nothing is drawn, and the window is small.
-fn open_undrawn(browser: Str = "tab") -> BrowserTab {
-  tab = open_blank_tab(browser)
-  tab.add_gpu()
-  tab.set_gpu_drawing(false)
-  tab.resize(780, 360)
-  tab.set_frame_rate(15)
-  tab.visit("/")
-  wait(200ms)
-  tab
-}
-
-fn choose_moon(tab: BrowserTab, shape: Str) {
-  tab.click("New moon")
-  tab.click(shape)
-}
-
-// The three counts, once the page has caught up.
-fn counts(tab: BrowserTab) -> (Int, Int, Int) {
-  wait(140ms)
-  (grains(tab, "on-moon"), grains(tab, "in-flight"), grains(tab, "escaped"))
 }
 
 test "Undo takes a strike's pale crater off the picture, and puts its grains back" {

@@ -9,7 +9,7 @@ import ./hand { Tool }
 import ./history { Request }
 import ./shapes { Shape }
 import ./spin
-import ./world { Order }
+import ./world { Order, World }
 
 var requests: List<(Request, MonotonicTime)> = []
 var tool = Tool.scoop
@@ -23,6 +23,13 @@ var presser: Presser? = none
 // Where the keyboard uses the tool. It's only there once a key has asked for it.
 var cross: Vec2? = none
 const cross_step = 0.1
+
+// While the shelf is open, the moon stands still. `present` is a copy of it, from the next frame on.
+pub var is_shelf_open = false
+pub var present: World? = none
+
+// A name is typed at once only after K, since on a phone that would bring up a keyboard.
+pub var was_opened_by_key = false
 
 pub fn take_requests() -> List<(Request, MonotonicTime)> { replace(edit @requests, []) }
 
@@ -81,6 +88,23 @@ fn undo() {
   ask(:undo)
 }
 
+fn open_shelf(by_key: Bool) {
+  if @presser is some(by) { end_press(by) }
+  (@is_shelf_open, @was_opened_by_key) = (true, by_key)
+}
+
+pub fn close_shelf() { (@is_shelf_open, @present) = (false, none) }
+
+// The page calls this once it has passed on every request, so any press is over.
+pub fn show_to_shelf(world: World) {
+  if @is_shelf_open and @present is none { @present = world }
+}
+
+pub fn open_moon(take kept: World) {
+  close_shelf()
+  ask(:open(kept))
+}
+
 type Key =
   | choose(Tool)
   | use_tool
@@ -90,6 +114,7 @@ type Key =
   | slopes
   | pause
   | undo
+  | shelf
 
 const keys: List<shortcuts.Command<Key>> = [
   shortcuts.Command { id: :choose(:scoop), label: "Scoop", keys: "1" },
@@ -105,6 +130,7 @@ const keys: List<shortcuts.Command<Key>> = [
   shortcuts.Command { id: :slopes, label: "Show or hide the slopes", keys: "s" },
   shortcuts.Command { id: :pause, label: "Pause or play", keys: "p" },
   shortcuts.Command { id: :undo, label: "Undo", keys: "mod+z" },
+  shortcuts.Command { id: :shelf, label: "Open the shelf", keys: "k" },
 ]
 
 var listener = shortcuts.Listener()
@@ -120,6 +146,7 @@ pub fn hear_key(event: KeyEvent) {
     :slopes => @shows_slopes = not @shows_slopes
     :pause => @is_paused = not @is_paused
     :undo => undo()
+    :shelf => open_shelf(by_key: true)
   }
 }
 
@@ -177,6 +204,7 @@ pub view Toolbar(rate: F64, can_pour: Bool, waits_to_pour: Bool, can_undo: Bool)
     </menus.Menu>
     <div class="icons">
       <UndoButton can_undo={can_undo}/>
+      <ShelfButton/>
       <PauseButton/>
       <AboutButton/>
     </div>
@@ -193,6 +221,12 @@ view UndoButton(can_undo: Bool) {
     on.click={undo()}
   >
     <Icon name={icons.undo_2}/>
+  </button>
+}
+
+view ShelfButton() {
+  <button class="ghost icon" aria-label="Shelf" data-tip="Shelf" on.click={open_shelf(by_key: false)}>
+    <Icon name={icons.library}/>
   </button>
 }
 

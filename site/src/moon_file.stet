@@ -1,5 +1,6 @@
 // A whole moon as bytes, for the shelf and for files. Every number keeps all of its bits.
 import bytes
+import unicode
 import ./geometry { vast }
 import ./impact
 import ./world { SavedWorld, World }
@@ -21,6 +22,21 @@ pub table Refusal | words: Str {
   bad_gravity     | "Its mass or its gravity has a value that the page can't run with."
   bad_scene       | "Its season, clock, view or flashes have a value that the page can't run with."
 }
+
+pub const extension = ".moon"
+pub const longest_name = 40
+
+// What to call a moon's file. It's none if the name that was typed is too long.
+pub fn name_for(typed: Str) -> Text? {
+  name = unicode.trim(typed)
+  if name.char_count() > longest_name { return none }
+  if name.is_empty() { "Unnamed moon{extension}" } else { "{name}{extension}" }
+}
+
+expect name_for(" Sp1x pk ") == "Sp1x pk.moon"
+expect name_for(" \u{3000}") == "Unnamed moon.moon"
+expect name_for("🌑".repeat(40)) == "🌑".repeat(40) + ".moon"
+expect name_for("o".repeat(41)) is none
 
 pub fn write(world: World) -> List<u8> {
   var contents = concat([first_line])

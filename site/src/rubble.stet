@@ -66,7 +66,10 @@ pub fn Rubble.restore(take saved: SavedRubble) -> Rubble? {
   SavedRubble { piles, flying, escaped } = take saved
   if not (0 <= escaped <= total and piles.all(pile => 0 <= pile <= total)) { return none }
   if piles.sum() + flying.size + escaped != total { return none }
-  Rubble { ..Rubble.new(cell => piles[cell]), flying, escaped }
+  unheaped = total - flying.size
+  var rubble = Rubble { piles: List.filled(grid.cell_count, 0), flying, escaped: unheaped }
+  for cell in 0..grid.cell_count { rubble.gather(cell, piles[cell]) }
+  rubble
 }
 
 pub fn Rubble.census(self) -> Census {

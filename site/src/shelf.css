@@ -1,0 +1,9 @@
+.shelf { width: min(36rem, 100vw - 1rem); max-width: none; max-height: calc(100dvh - 1rem); padding: 1rem; }
+
+header { display: flex; align-items: center; gap: 0.25rem; margin-bottom: 0.5rem; }
+h2 { flex: 1; margin: 0; }
+
+.present { display: flex; flex-flow: row wrap; gap: 0.5rem; }
+.present input { flex: 1 1 12rem; width: 0; }
+
+.notice { margin: 0.5rem 0 0; color: var(--gold); overflow-wrap: anywhere; }

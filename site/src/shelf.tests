@@ -1,0 +1,144 @@
+import bytes
+import test_tabs { BrowserTab, css, open_blank_tab, open_tab, role, wait }
+import ./page_helpers { choose_moon, counts, open_undrawn }
+import ./spin { Spin }
+import ./world { SavedWorld }
+
+with test_tabs
+
+// With no GPU the moon stands still, but the keys and the shelf work, and a test is far quicker.
+fn open_shelf(browser: Str = "tab") -> BrowserTab {
+  tab = open_tab("/", browser)
+  tab.set_frame_rate(15)
+  show_shelf(tab)
+  tab
+}
+
+fn show_shelf(tab: BrowserTab) {
+  tab.press("k")
+  wait(200ms)
+}
+
+fn notice(tab: BrowserTab) -> Text { tab.texts(css(".notice")).join("") }
+
+fn last_download(tab: BrowserTab) -> test_tabs.TestFile {
+  tab.downloads().last() else panic("nothing was downloaded")
+}
+
+// The present moon's file. The shelf has to be open.
+fn present(tab: BrowserTab) -> List<u8> {
+  tab.click("Download the present moon")
+  wait(200ms)
+  last_download(tab).body
+}
+
+fn choose_file(tab: BrowserTab, name: Str, contents: [u8]) {
+  tab.add_file(name, "application/octet-stream", contents)
+  tab.type(css("input[type=file]"), name)
+  wait(200ms)
+}
+
+fn altered(good: [u8], change: fn(edit SavedWorld)) -> List<u8> {
+  (first_line, rest) = good.cut('\n')
+  var saved = bytes.try_decode<SavedWorld>(rest else []) else panic("the file is good")
+  change(edit saved)
+  concat([first_line, "\n", bytes.encode(saved)])
+}
+
+test "the shelf lets go of a press, stops the moon, and takes the keys for the name" {
+  set_time_limit(10m)
+  tab = open_undrawn()
+  tab.press("x")
+  wait(500ms)
+  show_shelf(tab)
+  expect tab.is_focused("Name")
+  before = counts(tab)
+  for key in ["s", "p", "3", "x", "k", "right", "ctrl+z"] { tab.press(key) }
+  tab.type("Name", "Sp1x pk")
+  wait(1s)
+  expect counts(tab) == before and before.1 > 3000
+
+  // The file has the scoopful, and opens only because none of it is held.
+  expect moon_file.read(present(tab)).moon.rubble.flying.size == before.1
+  expect last_download(tab).name == "Sp1x pk.moon"
+  tab.press("escape")
+  expect tab.attribute("Scoop", "aria-pressed") == "true"
+  expect tab.is_visible("Pause") and not tab.is_checked("Slopes")
+  wait(1s)
+  expect counts(tab).1 < before.1
+}
+
+test "looking at the shelf and downloading don't put the seasons off, or add to Undo" {
+  set_time_limit(10m)
+  tab = open_undrawn()
+  tab.click("Shelf")
+  expect not tab.is_focused("Name") and not present(tab).is_empty()
+  wait(3s)
+  tab.click("Close")
+  expect tab.is_disabled("Undo") and tab.count(css(".season")) == 0
+  wait(2s)
+  expect tab.count(css(".season")) == 1
+}
+
+test "a name that's too long is refused, and a blank one is filled in" {
+  tab = open_shelf()
+  tab.type("Name", "o".repeat(41))
+  tab.click("Download the present moon")
+  expect notice(tab) == "A name can have up to 40 characters." and tab.downloads().is_empty()
+  tab.type("Name", "  ")
+  expect not present(tab).is_empty()
+  expect last_download(tab).name == "Unnamed moon.moon" and notice(tab) == ""
+}
+
+test "each bad file is refused with its reason and changes nothing, and then a good one opens" {
+  set_time_limit(10m)
+  tab = open_tab("/")
+  tab.set_frame_rate(15)
+  wait(100ms)
+  for key in ["3", "x"] { tab.press(key) }
+  show_shelf(tab)
+  struck = present(tab)
+  for (name, contents, reason) in [
+    ("empty", List<u8>(), "It isn't a moon."),
+    ("cat.png", concat([[0x89], "PNG\r\n\u{1a}\n"]), "It isn't a moon."),
+    ("half", concat([struck[..struck.size / 2]]), "It isn't a whole moon."),
+    (
+      "more",
+      altered(struck, (edit saved) => saved.moon.rubble.escaped += 1),
+      "don't add up to 300,000",
+    ),
+    (
+      "hollow",
+      altered(struck, (edit saved) => saved.moon.rubble.piles[0] = -1),
+      "less than nothing",
+    ),
+    ("fast", altered(struck, (edit saved) => saved.moon.spin = Spin(5.0)), "Its spin"),
+    ("nowhere", altered(struck, (edit saved) => lose_place(edit saved)), "a flying grain"),
+  ] {
+    choose_file(tab, name, contents)
+    expect notice(tab).starts_with("“{name}” wasn't opened.") and notice(tab).contains(reason)
+  }
+
+  tab.click("Close")
+  show_shelf(tab)
+  expect present(tab) == struck
+  clover = moon_file.write(World(:clover, 4))
+  choose_file(tab, "good", clover)
+  expect tab.count(role(:dialog)) == 0
+  show_shelf(tab)
+  expect present(tab) == clover
+
+  // Undo goes back over the good file, and then straight over the strike.
+  for flying in [moon_file.read(struck).moon.rubble.flying.size, 0] {
+    tab.click("Close")
+    tab.press("ctrl+z")
+    show_shelf(tab)
+    expect moon_file.read(present(tab)).moon.rubble.flying.size == flying
+  }
+}
+
+fn lose_place(edit saved: SavedWorld) {
+  var grain = saved.moon.rubble.flying.get(0)
+  grain.at.x = F64.nan()
+  saved.moon.rubble.flying.set(0, grain)
+}
