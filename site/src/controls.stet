@@ -24,7 +24,8 @@ var presser: Presser? = none
 var cross: Vec2? = none
 const cross_step = 0.1
 
-// While the shelf is open, the moon stands still. `present` is a copy of it, from the next frame on.
+// While the shelf is open, the moon stands still. `present` is a copy of it, from the next frame
+// on.
 pub var is_shelf_open = false
 pub var present: World? = none
 
@@ -225,7 +226,12 @@ view UndoButton(can_undo: Bool) {
 }
 
 view ShelfButton() {
-  <button class="ghost icon" aria-label="Shelf" data-tip="Shelf" on.click={open_shelf(by_key: false)}>
+  <button
+    class="ghost icon"
+    aria-label="Shelf"
+    data-tip="Shelf"
+    on.click={open_shelf(by_key: false)}
+  >
     <Icon name={icons.library}/>
   </button>
 }

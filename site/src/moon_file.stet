@@ -23,7 +23,7 @@ pub table Refusal | words: Str {
   bad_scene       | "Its season, clock, view or flashes have a value that the page can't run with."
 }
 
-pub const extension = ".moon"
+const extension = ".moon"
 pub const longest_name = 40
 
 // What to call a moon's file. It's none if the name that was typed is too long.
@@ -32,6 +32,8 @@ pub fn name_for(typed: Str) -> Text? {
   if name.char_count() > longest_name { return none }
   if name.is_empty() { "Unnamed moon{extension}" } else { "{name}{extension}" }
 }
+
+pub fn name_in(file_name: Str) -> Str { file_name.strip_suffix(extension) else file_name }
 
 expect name_for(" Sp1x pk ") == "Sp1x pk.moon"
 expect name_for(" \u{3000}") == "Unnamed moon.moon"

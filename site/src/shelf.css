@@ -7,3 +7,10 @@ h2 { flex: 1; margin: 0; }
 .present input { flex: 1 1 12rem; width: 0; }
 
 .notice { margin: 0.5rem 0 0; color: var(--gold); overflow-wrap: anywhere; }
+
+ul { margin: 0; padding: 0; list-style: none; outline: none; }
+li { display: flex; flex-wrap: wrap; align-items: center; gap: 0.25rem 0.75rem; margin: 0; padding: 0.5rem 0; }
+li + li { border-top: 1px solid #fff2; }
+
+.words { display: grid; flex: 1 1 10rem; min-width: 0; overflow-wrap: anywhere; }
+.buttons { display: flex; gap: 0.25rem; margin-left: auto; }

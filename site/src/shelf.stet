@@ -1,10 +1,19 @@
 // The dialog in which moons are kept, downloaded and opened.
 import icons { Icon }
+import storage
 import uploads
 import widgets/dialog
 import ./controls
+import ./kept { Kept }
 import ./moon_file { Refusal }
+import ./reading { day_length }
 import ./world { World }
+
+// What the shelf shows of a kept moon.
+data Label { on_moon: Int, rate: F64 }
+
+// By key, with none for a moon that can't be read. Kept moons never change, so each is read once.
+var labels = Map<Text, Label?>()
 
 // This is none if the browser can't read the file at all.
 fn moon_in(file: File) -> World? fails Refusal {
@@ -12,9 +21,36 @@ fn moon_in(file: File) -> World? fails Refusal {
   moon_file.read(try await Files.read_bytes(Files.slice(file, 0, moon_file.largest + 1)))
 }
 
+fn kept_world(moon: Kept) -> World? {
+  await moon_in(moon.file) catch _ { none }
+}
+
 pub view Shelf() {
   var name = ""
   var notice = ""
+  var moons: List<Kept>? = none
+  var changes = 0
+  live other_tabs = storage.watch(kept.prefix, on.outside_change: @changes += 1)
+
+  task list_moons {
+    restart on @changes
+
+    listed = await kept.all() else {
+      @notice = "This browser won't let the page see its shelf."
+      return
+    }
+
+    @moons = copy listed
+    @labels.retain((key, _) => listed.any(moon => moon.key == key))
+    for moon in listed {
+      if @labels.has(moon.key) { continue }
+      found = await kept_world(moon)
+      @labels[moon.key] = found.map(world => Label {
+        on_moon: world.moon.rubble.census().on_moon,
+        rate: world.moon.spin.rate,
+      })
+    }
+  }
 
   // This is none if the name is too long, or the shelf has closed.
   fn present_file() -> File? {
@@ -26,6 +62,47 @@ pub view Shelf() {
     }
 
     Files.from_bytes(file_name, "application/octet-stream", moon_file.write(try controls.present))
+  }
+
+  action keep() {
+    skip if running
+
+    file = await present_file() else return
+    @notice = match await kept.add(file) {
+      :kept => "Kept “{moon_file.name_in(Files.name(file))}”."
+      :shelf_full => "The shelf is full, with {kept.room} moons. Delete one, or download this one."
+      :refused => "This browser won't store any more. You can still download this moon."
+    }
+
+    @changes += 1
+  }
+
+  action open_kept(moon: Kept) {
+    restart if running
+
+    found = await kept_world(moon) else {
+      @labels[moon.key] = none
+      return
+    }
+
+    if controls.is_shelf_open { controls.open_moon(found) }
+  }
+
+  action delete(moon: Kept) {
+    skip if running
+
+    question = "Delete “{moon.name}”?"
+    if not await dialog.confirm(
+      question,
+      "Undo can't bring it back.",
+      accept: "Delete",
+      is_destructive: true,
+    ) {
+      return
+    }
+
+    @notice = if await kept.delete(moon.key) { "" } else { "This browser wouldn't delete it." }
+    @changes += 1
   }
 
   action download_present() {
@@ -66,7 +143,7 @@ pub view Shelf() {
         <Icon name={icons.x}/>
       </button>
     </header>
-    <div class="present">
+    <form class="present" on.submit={keep()}>
       <input
         aria-label="Name"
         placeholder="Name the present moon"
@@ -74,10 +151,48 @@ pub view Shelf() {
         autofocus={controls.was_opened_by_key}
         value={edit @name}
       />
+      <button class="primary">"Keep"</button>
       <button type="button" aria-label="Download the present moon" on.click={download_present()}>
         "Download"
       </button>
-    </div>
+    </form>
     <p class="notice" role="status">{@notice}</p>
+    if @moons is some(moons) {
+      if moons.is_empty() { <p class="muted">"No moons are kept here yet."</p> }
+      <ul aria-label="Kept moons" tabindex="-1">
+        for moon in moons {
+          <Row moon={moon} on.open={open_kept(moon)} on.delete={delete(moon)}/>
+        }
+      </ul>
+    }
+    <dialog.ConfirmDialog/>
   </dialog.Dialog>
+}
+
+view Row(moon: Kept, on.open, on.delete) {
+  name = moon.name
+  reading = @labels.get(moon.key)
+
+  <li>
+    <div class="words">
+      <strong>{name}</strong>
+      match reading {
+        none => <small>"Reading…"</small>
+        some(none) => <small class="danger">"This moon can't be read."</small>
+        some(some(label)) => {
+          <small>"{label.on_moon.with_commas()} grains on the moon"</small>
+          <small>"One day: {day_length(label.rate)}"</small>
+        }
+      }
+    </div>
+    <div class="buttons">
+      <button aria-label="Open {name}" disabled={reading is some(none)} on.click={on.open()}>
+        "Open"
+      </button>
+      <button class="ghost" aria-label="Download {name}" on.click={Files.download(moon.file)}>
+        "Download"
+      </button>
+      <button class="ghost" aria-label="Delete {name}" on.click={on.delete()}>"Delete"</button>
+    </div>
+  </li>
 }

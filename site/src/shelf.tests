@@ -25,10 +25,14 @@ fn last_download(tab: BrowserTab) -> test_tabs.TestFile {
   tab.downloads().last() else panic("nothing was downloaded")
 }
 
-// The present moon's file. The shelf has to be open.
-fn present(tab: BrowserTab) -> List<u8> {
+fn download_present(tab: BrowserTab) {
   tab.click("Download the present moon")
   wait(200ms)
+}
+
+// The present moon's file. The shelf has to be open.
+fn present(tab: BrowserTab) -> List<u8> {
+  download_present(tab)
   last_download(tab).body
 }
 
@@ -141,4 +145,142 @@ fn lose_place(edit saved: SavedWorld) {
   var grain = saved.moon.rubble.flying.get(0)
   grain.at.x = F64.nan()
   saved.moon.rubble.flying.set(0, grain)
+}
+
+fn keep(tab: BrowserTab, name: Str) {
+  tab.type("Name", name)
+  tab.click("Keep")
+  wait(300ms)
+}
+
+fn names(tab: BrowserTab) -> List<Text> { tab.texts(css(".shelf li strong")) }
+
+// Rows are counted from 1.
+fn click_in_row(tab: BrowserTab, row: Int, button: Str) {
+  tab.click(css(".shelf li:nth-child({row}) button", text: button))
+  wait(200ms)
+}
+
+fn answer(tab: BrowserTab, button: Str) {
+  tab.click(css("dialog.confirm button", text: button))
+  wait(200ms)
+}
+
+fn kept_files(tab: BrowserTab) -> List<List<u8>> {
+  rows = names(tab).size
+  for row in 1..=rows { click_in_row(tab, row, "Download") }
+  last_files(tab, rows)
+}
+
+// Each look at the downloads fetches all of them, so a long test looks seldom.
+fn last_files(tab: BrowserTab, count: Int) -> List<List<u8>> {
+  files = tab.downloads()
+  files[files.size - count..].map(file => file.body)
+}
+
+// Changes the spin, so that the next moon that's kept differs from the last.
+fn nudge(tab: BrowserTab, key: Str) {
+  tab.click("Close")
+  tab.press(key)
+  show_shelf(tab)
+}
+
+test "kept moons are listed newest first with their grains and day, and Delete asks first" {
+  set_time_limit(5m)
+  tab = open_shelf()
+  expect tab.is_visible("No moons are kept here yet.")
+  potato = present(tab)
+  keep(tab, "a/b: <i>?")
+  expect notice(tab) == "Kept “a/b: <i>?”." and present(tab) == potato
+  nudge(tab, "left")
+  tab.type("Name", "Slower")
+  tab.press("enter")
+  wait(300ms)
+  grains = World(:potato, 1).moon.rubble.piles.sum().with_commas()
+  expect tab.texts(css(".shelf .words")) == [
+    "Slower {grains} grains on the moon One day: 3 h 38 min",
+    "a/b: <i>? {grains} grains on the moon One day: 3 h 29 min",
+  ]
+
+  tab.click("Download Slower")
+  expect last_download(tab).name == "Slower.moon"
+  click_in_row(tab, 1, "Delete")
+  expect tab.is_visible("Delete “Slower”?")
+  answer(tab, "Cancel")
+  expect names(tab).size == 2
+  click_in_row(tab, 1, "Delete")
+  answer(tab, "Delete")
+  expect kept_files(tab) == [potato]
+
+  click_in_row(tab, 1, "Open")
+  expect tab.count(role(:dialog)) == 0
+  show_shelf(tab)
+  expect present(tab) == potato
+}
+
+test "two tabs share twelve places, and a full shelf or a full browser loses no moon" {
+  set_time_limit(20m)
+  (one, other) = (open_shelf(), open_shelf())
+  var worlds = [World(:potato, 1), World(:potato, 1)], newest_first = List<List<u8>>()
+  for _ in 0..6 {
+    for k, (tab, key, change) in [(one, "left", -0.02), (other, "right", 0.02)] {
+      nudge(tab, key)
+      keep(tab, "")
+      worlds[k].obey(:nudge_spin(change))
+      newest_first.insert(0, moon_file.write(worlds[k]))
+    }
+  }
+
+  expect names(one).size == 12
+  for tab in [one, other] {
+    tab.reload()
+    show_shelf(tab)
+    expect names(tab).size == 12 and names(tab).all(name => name == "Unnamed moon")
+  }
+
+  keep(one, "Thirteenth")
+  expect notice(one).starts_with("The shelf is full")
+  expect moon_file.read(present(one)).moon.spin.rate == 0.5
+  expect kept_files(one) == newest_first
+
+  click_in_row(one, 5, "Delete")
+  answer(one, "Delete")
+  newest_first.remove(4)
+  one.set_storage_full(true)
+  keep(one, "Too much")
+  expect notice(one).starts_with("This browser won't store any more.")
+  expect names(other).size == 11 and names(one).size == 11
+  for row in 1..=11 {
+    click_in_row(one, row, "Open")
+    show_shelf(one)
+    download_present(one)
+  }
+
+  expect last_files(one, 11) == newest_first
+}
+
+test "a kept moon that can't be read says so and can be deleted, and the others still open" {
+  set_time_limit(5m)
+  tab = open_shelf()
+  potato = present(tab)
+  keep(tab, "Good")
+  tab.store_file("moon/0000000002 cut", potato[..potato.size / 2])
+  wait(300ms)
+  expect tab.texts(css(".shelf li .danger")) == ["This moon can't be read."]
+  expect tab.is_disabled(css(".shelf li:nth-child(1) button", text: "Open"))
+
+  click_in_row(tab, 2, "Open")
+  expect tab.count(role(:dialog)) == 0
+  show_shelf(tab)
+  click_in_row(tab, 1, "Delete")
+  answer(tab, "Delete")
+  expect names(tab) == ["Good"]
+}
+
+test "a moon is kept even if the shelf is closed at once" {
+  tab = open_shelf()
+  tab.press("enter")
+  tab.press("escape")
+  show_shelf(tab)
+  expect names(tab) == ["Unnamed moon"]
 }
