@@ -5,7 +5,7 @@
 :root { --gold: #f2b866; }
 
 html, body { height: 100%; margin: 0; overflow: hidden; background: #03040c; }
-canvas { position: fixed; inset: 0; width: 100%; height: 100%; touch-action: none; cursor: crosshair; }
+main > canvas { position: fixed; inset: 0; width: 100%; height: 100%; touch-action: none; cursor: crosshair; }
 
 .title { position: fixed; top: 1.3rem; left: 1.5rem; max-width: 17rem; pointer-events: none; }
 .title h1 { margin: 0; font: 1.5rem/1.3 Georgia, serif; white-space: nowrap; }

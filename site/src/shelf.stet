@@ -1,16 +1,27 @@
 // The dialog in which moons are kept, downloaded and opened.
+import browser
 import icons { Icon }
 import storage
 import uploads
 import widgets/dialog
 import ./controls
 import ./kept { Kept }
+import ./moon { Moon }
 import ./moon_file { Refusal }
+import ./portrait
 import ./reading { day_length }
 import ./world { World }
 
 // What the shelf shows of a kept moon.
-data Label { on_moon: Int, rate: F64 }
+data Label { on_moon: Int, rate: F64, pixels: List<u8> }
+
+fn Label.of(body: Moon) -> Label {
+  Label {
+    on_moon: body.rubble.census().on_moon,
+    rate: body.spin.rate,
+    pixels: portrait.paint(body),
+  }
+}
 
 // By key, with none for a moon that can't be read. Kept moons never change, so each is read once.
 var labels = Map<Text, Label?>()
@@ -45,10 +56,7 @@ pub view Shelf() {
     for moon in listed {
       if @labels.has(moon.key) { continue }
       found = await kept_world(moon)
-      @labels[moon.key] = found.map(world => Label {
-        on_moon: world.moon.rubble.census().on_moon,
-        rate: world.moon.spin.rate,
-      })
+      @labels[moon.key] = found.map(world => Label.of(world.moon))
     }
   }
 
@@ -146,7 +154,7 @@ pub view Shelf() {
     <form class="present" on.submit={keep()}>
       <input
         aria-label="Name"
-        placeholder="Name the present moon"
+        placeholder="Name this moon"
         autocomplete="off"
         autofocus={controls.was_opened_by_key}
         value={edit @name}
@@ -165,15 +173,18 @@ pub view Shelf() {
         }
       </ul>
     }
-    <dialog.ConfirmDialog/>
   </dialog.Dialog>
+  <dialog.ConfirmDialog/>
 }
 
 view Row(moon: Kept, on.open, on.delete) {
   name = moon.name
-  reading = @labels.get(moon.key)
+  reading = copy @labels.get(moon.key)
 
   <li>
+    <div class="portrait">
+      if reading is some(some(label)) { <Portrait name={name} pixels={label.pixels}/> }
+    </div>
     <div class="words">
       <strong>{name}</strong>
       match reading {
@@ -195,4 +206,17 @@ view Row(moon: Kept, on.open, on.delete) {
       <button class="ghost" aria-label="Delete {name}" on.click={on.delete()}>"Delete"</button>
     </div>
   </li>
+}
+
+view Portrait(name: Str, pixels: [u8]) {
+  <canvas
+    width={portrait.side}
+    height={portrait.side}
+    role="img"
+    aria-label="The shape of {name}"
+    on.mount={
+      picture = ImageData(Uint8ClampedArray(pixels), portrait.side, portrait.side)
+      if element.get_context("2d") is some(pen) { pen.put_image_data(picture, 0, 0) }
+    }
+  ></canvas>
 }

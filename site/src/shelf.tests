@@ -1,6 +1,7 @@
 import bytes
 import test_tabs { BrowserTab, css, open_blank_tab, open_tab, role, wait }
 import ./page_helpers { choose_moon, counts, open_undrawn }
+import ./shapes { Shape }
 import ./spin { Spin }
 import ./world { SavedWorld }
 
@@ -207,6 +208,8 @@ test "kept moons are listed newest first with their grains and day, and Delete a
   click_in_row(tab, 1, "Delete")
   expect tab.is_visible("Delete “Slower”?")
   answer(tab, "Cancel")
+  tab.press_in("Delete Slower", "enter")
+  tab.press("escape")
   expect names(tab).size == 2
   click_in_row(tab, 1, "Delete")
   answer(tab, "Delete")
@@ -283,4 +286,53 @@ test "a moon is kept even if the shelf is closed at once" {
   tab.press("escape")
   show_shelf(tab)
   expect names(tab) == ["Unnamed moon"]
+}
+
+// Whether a row's picture shows rock, at each of 64 places.
+fn outline(tab: BrowserTab, row: Int) -> List<Bool> {
+  picture = css(".shelf li:nth-child({row}) canvas")
+  List.filled_by(64, k => tab.color_at(picture, F64(k % 8 * 8 + 4), F64(k / 8 * 8 + 4)).r > 40)
+}
+
+test "on any phone the four shapes' pictures differ, and every row's buttons can be reached" {
+  set_time_limit(10m)
+  tab = open_blank_tab()
+  tab.add_touch_screen()
+  tab.set_frame_rate(15)
+  tab.visit("/")
+  show_shelf(tab)
+  for shape in Shape.all {
+    choose_file(tab, shape.name, moon_file.write(World(shape, 1)))
+    show_shelf(tab)
+    keep(tab, if shape is :ball { "W".repeat(40) } else { shape.label })
+  }
+
+  outlines = List.filled_by(4, row => outline(tab, row + 1))
+  for later in 0..4 {
+    for earlier in 0..later {
+      expect List
+          .filled_by(64, k => outlines[earlier][k] != outlines[later][k])
+          .count(is_so => is_so)
+        > 5
+    }
+  }
+
+  for (width, height) in [(780, 360), (667, 375), (390, 780), (320, 640)] {
+    tab.resize(width, height)
+    box = tab.bounding_box(css(".shelf"))
+    expect box.x >= 0.0 and box.x + box.width <= F64(width)
+    expect box.y >= 0.0 and box.y + box.height <= F64(height)
+    expect not tab.overflows_horizontally(css(".shelf"))
+    buttons = tab.bounding_boxes(css(".shelf li button"))
+    expect buttons.size == 12
+    expect buttons.all(button => box.x <= button.x <= box.x + box.width - button.width)
+
+    // The oldest is the last row, and Delete is its last button.
+    tab.tap("Delete Potato")
+    answer(tab, "Cancel")
+  }
+
+  tab.tap("Open Potato")
+  wait(200ms)
+  expect tab.count(role(:dialog)) == 0
 }
