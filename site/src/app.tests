@@ -440,6 +440,32 @@ test "any sideways phone shows every control and count, outside the circle that 
   }
 }
 
+test "on an upright or a sideways phone, Undo and Shelf are in sight and leave a peanut clear" {
+  set_time_limit(10m)
+  has_touch = each(false, true)
+  tab = open_blank_tab()
+  if has_touch { tab.add_touch_screen() }
+  tab.add_gpu()
+  tab.set_gpu_drawing(false)
+  tab.set_frame_rate(15)
+  tab.visit("/")
+  wait(200ms)
+  for (width, height) in [(780, 360), (667, 375), (390, 780), (375, 812), (360, 780)] {
+    tab.resize(width, height)
+    window = BoundingBox { x: 0.0, y: 0.0, width: F64(width), height: F64(height) }
+    expect ["Undo", "Shelf"].all(button => is_inside(tab.bounding_box(button), window))
+
+    // The longest of the thousand peanuts reaches 52.8 cells, and the view reaches 56.
+    cell = F64(min(width, height)) / 112.0
+    for tool in ["Scoop", "Pour", "Strike"] {
+      tab.click(tool)
+      for panel in tab.bounding_boxes(css(".toolbar, .hint, .readout")) {
+        expect distance_from_middle(panel, width, height) > 54.0 * cell
+      }
+    }
+  }
+}
+
 test "a new moon has the shape that's chosen" {
   set_time_limit(10m)
   tab = open_moon()

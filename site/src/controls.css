@@ -40,6 +40,14 @@
   pointer-events: none;
 }
 
+/* On an upright phone, the hint has to stay below the circle that the moon turns in. */
+@media (max-width: 480px) {
+  .toolbar { bottom: 0.5rem; column-gap: 0.25rem; }
+  .spin input { width: min(10rem, 38vw); }
+  .icons { gap: 0; }
+  .hint { margin-bottom: 0.25rem; font-size: 0.75rem; line-height: 1.2; }
+}
+
 @media (max-height: 480px) and (min-aspect-ratio: 5/3) {
   .toolbar {
     inset: auto auto 0.25rem 0.25rem;
