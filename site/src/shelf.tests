@@ -1,8 +1,11 @@
 import bytes
 import test_tabs { BrowserTab, css, open_blank_tab, open_tab, role, wait }
-import ./page_helpers { choose_moon, counts, open_undrawn }
+import ./geometry { vec2, vec3 }
+import ./impact { Flash }
+import ./page_helpers { counts, open_undrawn }
 import ./shapes { Shape }
 import ./spin { Spin }
+import ./swarm { Grain }
 import ./world { SavedWorld }
 
 with test_tabs
@@ -335,4 +338,74 @@ test "on any phone the four shapes' pictures differ, and every row's buttons can
   tab.tap("Open Potato")
   wait(200ms)
   expect tab.count(role(:dialog)) == 0
+}
+
+// The present moon's file, after it has played for ten seconds. It has to be paused.
+fn ten_seconds_on(tab: BrowserTab) -> List<u8> {
+  tab.press("p")
+  wait(10s)
+  tab.press("p")
+  show_shelf(tab)
+  present(tab)
+}
+
+test "a crowded moon comes back after a reload, or in another browser, and goes on just the same" {
+  set_time_limit(20m)
+  tab = open_undrawn()
+  tab.type("Spin", "0.9")
+  wait(10s)
+  tab.press("p")
+  before = counts(tab)
+  expect before.1 == 30_000
+  show_shelf(tab)
+  keep(tab, "Sp1x pk")
+  tab.click("Download Sp1x pk")
+  file = last_download(tab)
+  tab.click("Close")
+  first_time = ten_seconds_on(tab)
+
+  tab.reload()
+  wait(200ms)
+  tab.press("p")
+  show_shelf(tab)
+  click_in_row(tab, 1, "Open")
+  expect counts(tab) == before and tab.is_enabled("Undo")
+  expect ten_seconds_on(tab) == first_time
+  tab.close()
+
+  elsewhere = open_undrawn("elsewhere")
+  elsewhere.press("p")
+  show_shelf(elsewhere)
+  choose_file(elsewhere, file.name, file.body)
+  expect counts(elsewhere) == before
+  expect ten_seconds_on(elsewhere) == first_time
+  expect elsewhere.is_visible("No moons are kept here yet.")
+}
+
+test "the page draws and plays a file that's at the limits, and can undo it" {
+  set_time_limit(10m)
+  tab = open_undrawn()
+  tab.click("Slopes")
+  show_shelf(tab)
+  before = counts(tab)
+  extreme = altered(present(tab), (edit saved) => {
+    saved.moon.rubble.piles.fill(0)
+    saved.moon.rubble.piles[0] = 299_998
+    saved.moon.rubble.escaped = 0
+    for at in [vec3(0, 0, 0), vec3(1e9, -1e9, 1e9)] {
+      saved.moon.rubble.flying.push(Grain { at, velocity: at, look: 1.0 })
+    }
+
+    saved.moon.mass.center = vec2(1e9, 0)
+    saved.flashes = [Flash { at: vec2(0, 1e9), radius: 1.0 }]
+    (saved.time, saved.view_radius) = (1e9, 160.0)
+  })
+
+  choose_file(tab, "extreme", extreme)
+  tab.set_gpu_drawing(true)
+  expect counts(tab).0 >= 299_998
+  tab.set_gpu_drawing(false)
+  tab.press("p")
+  tab.click("Undo")
+  expect counts(tab) == before
 }
