@@ -2,10 +2,12 @@
 import browser
 import gpu
 import graphics
+import widgets/dialog
 import ./controls { Cross, Toolbar }
 import ./hand { Hand }
 import ./history { History }
 import ./impact
+import ./kept
 import ./moon { Moon, step_seconds }
 import ./moon_file
 import ./picture/scene { Scene }
@@ -24,6 +26,10 @@ claim never uses Rubble.restore except [moon_file.read]
 
 // A grain is counted as escaped only when it's far away, or the sky is crowded.
 claim never uses Rubble.lose except [Moon.fly, Moon.thin_the_sky]
+
+// Only Keep and Delete write to the browser's storage, and Delete asks first.
+claim never uses Storage.set except [kept.add, kept.delete]
+claim before kept.delete(_) { dialog.confirm returned true }
 
 // Numbers that changed at every frame would be no easier to read, and would cost a layout each.
 const reading_ms = 60.0

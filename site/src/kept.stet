@@ -31,6 +31,13 @@ pub fn add(file: File) -> Keeping {
 }
 
 fn add_alone(file: File) -> Keeping {
+  // It removes nothing, stores only while there's room, and says that it's kept only if it is.
+  claim before Storage.set_file(_, stored) {
+    stored is not none and last all returned some(listed) and listed.size < 12
+  }
+
+  claim (result is :kept) == (Storage.set_file returned true)
+
   others = await all() else return :refused
   if others.size >= room { return :shelf_full }
   key = key_after(others.map(other => other.key), page.uuid())

@@ -111,6 +111,14 @@ pub fn Moon.saved(self) -> SavedMoon {
   }
 }
 
+// Whether two moons are alike in every part, but for the proofs' own lists.
+pub spec fn Moon.is_copy_of(self, other: Moon) -> Bool {
+  @rubble.piles == other.rubble.piles
+    and identical(@rubble.flying, other.rubble.flying)
+    and @rubble.escaped == other.rubble.escaped
+    and identical(self, Moon { ..other, rubble: @rubble })
+}
+
 // This is none if the grains don't add up.
 pub fn Moon.restore(take saved: SavedMoon) -> Moon? {
   Moon {

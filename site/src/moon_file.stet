@@ -47,6 +47,8 @@ pub fn write(world: World) -> List<u8> {
 }
 
 pub fn read(contents: [u8]) -> World fails Refusal {
+  claim if succeeds { result.hand is none and result.moon.spin.rate.abs() <= 0.9 }
+
   if contents.size > largest { fail Refusal.too_large }
   rest = contents.strip_prefix(first_line) else fail Refusal.not_a_moon
   saved = bytes.try_decode<SavedWorld>(rest) else fail Refusal.not_whole
@@ -54,6 +56,19 @@ pub fn read(contents: [u8]) -> World fails Refusal {
   restored = World.restore(saved) else fail Refusal.wrong_total
   if fault_in(restored) is some(fault) { fail fault }
   restored
+}
+
+// A moon that's written and read again is the same in every part. It can be refused only for its
+// size, or for a value that's past the limits.
+pub proof fn reads_back(world: World) {
+  claim if (some(read(write(world))) catch _ { none }) is some(opened) { opened.is_copy_of(world) }
+  claim refusal_of(write(world))
+    is not some(:not_a_moon | :not_whole | :negative_pile | :wrong_total)
+}
+
+fn refusal_of(contents: [u8]) -> Refusal? {
+  _ = read(contents) catch reason { return reason }
+  none
 }
 
 // Every test here is written so that what isn't a number fails it.

@@ -135,11 +135,6 @@ test "a file with a number that the page can't run with is refused, and the reas
   }
 }
 
-fn refusal_of(contents: [u8]) -> Refusal? {
-  _ = read(contents) catch reason { return reason }
-  none
-}
-
 test "a file is refused for a spin of 5, a grain in no hand, too many strikes or too many bytes" {
   expect read(altered((edit saved) => saved.moon.spin = Spin(5.0))) fails Refusal.bad_spin
   expect read(altered((edit saved) => saved.moon.spin = Spin(-0.9))) succeeds

@@ -63,12 +63,31 @@ pub fn Rubble.saved(self) -> SavedRubble {
 
 // This is none if a count is negative, or the grains don't add up.
 pub fn Rubble.restore(take saved: SavedRubble) -> Rubble? {
+  spec given = old saved
+  claim (result is not none)
+    == (given.escaped >= 0
+      and given.piles.all(pile => pile >= 0)
+      and given.piles.sum() + given.flying.size + given.escaped == 300_000)
+  claim if result is some(rubble) {
+    identical(rubble.flying, given.flying)
+      and rubble.escaped == given.escaped
+      and every cell: Cell { rubble.piles[cell] == given.piles[cell] }
+  }
+
   SavedRubble { piles, flying, escaped } = take saved
   if not (0 <= escaped <= total and piles.all(pile => 0 <= pile <= total)) { return none }
   if piles.sum() + flying.size + escaped != total { return none }
   unheaped = total - flying.size
   var rubble = Rubble { piles: List.filled(grid.cell_count, 0), flying, escaped: unheaped }
-  for cell in 0..grid.cell_count { rubble.gather(cell, piles[cell]) }
+  for cell in 0..grid.cell_count {
+    invariant rubble.escaped == unheaped - piles[..cell].sum()
+    invariant every other: Cell {
+      rubble.piles[other] == if other < cell { piles[other] } else { 0 }
+    }
+
+    rubble.gather(cell, piles[cell])
+  }
+
   rubble
 }
 

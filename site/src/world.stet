@@ -61,6 +61,17 @@ pub fn World.saved(self) -> SavedWorld {
   }
 }
 
+// Whether two worlds are alike in every part, but for the wait, any press and the proofs' own
+// lists.
+pub spec fn World.is_copy_of(self, other: World) -> Bool {
+  @moon.is_copy_of(other.moon) and identical(self, World {
+    ..other,
+    moon: @moon,
+    hand: @hand,
+    nature_resumes_at: @nature_resumes_at,
+  })
+}
+
 // This is none if the grains don't add up.
 pub fn World.restore(take saved: SavedWorld) -> World? {
   World {
@@ -108,8 +119,15 @@ fn World.start_over(edit self, shape: Shape, seed: u16) {
   self = World { ..World(shape, seed), hand: pressed }
 }
 
+// Whether this is the kept world in every part, with no hand on it and 25 seconds to wait.
+pub spec fn World.is_return_of(self, kept: World) -> Bool {
+  identical(self, World { ..kept, hand: none, nature_resumes_at: kept.time + 25.0 })
+}
+
 // Puts another world in this one's place, just as it was left, but for the wait and any press.
 pub fn World.bring_back(edit self, take kept: World) {
+  claim @is_return_of(old kept)
+
   wait_ends_at = kept.time + patience_seconds
   self = World { ..kept, hand: none, nature_resumes_at: wait_ends_at }
 }
