@@ -587,3 +587,22 @@ test "the seasons can be undone, and a reload forgets what there was to undo" {
   wait(200ms)
   expect tab.is_disabled("Undo")
 }
+
+test "Undo and the shelf each end a finger's press, so that it scoops no more" {
+  set_time_limit(10m)
+  tab = open_undrawn()
+  tab.type("Spin", "0")
+  for key in ["ctrl+z", "meta+z", "k"] {
+    tab.finger_down(css("canvas"), 390.0, 180.0)
+    wait(300ms)
+    expect counts(tab).1 > 2000
+    tab.press(key)
+    if key == "k" { tab.press("escape") }
+    in_flight = counts(tab).1
+    expect (in_flight == 0) == (key != "k")
+    tab.finger_move(css("canvas"), 400.0, 180.0)
+    wait(500ms)
+    expect counts(tab).1 <= in_flight
+    tab.finger_up()
+  }
+}
