@@ -1,3 +1,5 @@
+import codec
+import sha256
 import ./geometry { vec2, vec3 }
 import ./hand { Tool }
 import ./helpers { is_same }
@@ -237,3 +239,33 @@ test "a damaged file is refused or runs, and never panics" (damage: [(u32, u8); 
   heap = world.moon.rubble
   expect heap.piles.sum() + heap.flying.size + heap.escaped == 300_000
 }
+
+// New moon, each tool, and then the first seconds of the seasons.
+fn played(shape: Shape) -> World {
+  var world = World(:potato, 1)
+  world.obey(:start_over(shape, 5))
+  for tool in Tool.all {
+    world.obey(:press(vec2(0.1, 0), tool))
+    run(edit world, 1)
+    world.obey(:release)
+  }
+
+  run(edit world, 30)
+  world
+}
+
+// These are of the files that the page wrote before there was a choice of ground.
+table earlier_digest(shape: Shape) -> Str {
+  :potato => "4961689308935350"
+  :peanut => "9b97befc2f7ff37b"
+  :ball   => "29ac891d1b1cb496"
+  :clover => "c4c0b356ca82a739"
+}
+
+test "the same play gives the very moon that it always has" {
+  set_time_limit(5m)
+  shape = each(Shape.all)
+  expect digest(write(played(shape))) == earlier_digest(shape)
+}
+
+fn digest(contents: [u8]) -> Text { codec.hex(sha256.sha256(contents)[..8]) }
