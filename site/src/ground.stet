@@ -5,10 +5,14 @@ import ./geometry { Vec2, vast, vec2 }
 import ./grid { Cell, Heading }
 import ./slope { Grip }
 
-// Settled gravel holds to about 29 degrees, and gravel that has just moved to about 16. The gap is
-// what lets one slipping grain start a landslide.
-const settled_grip = 235.0
-const loose_grip = 75.0
+// Ground grips less when it has just moved. The gap is what lets one slipping grain start a
+// landslide.
+pub table GroundKind | label: Str | settled_grip: F64 | loose_grip: F64 {
+  sand               | "Sand"     | 117.0             | 43.0   // About 20 and 12 degrees.
+  gravel             | "Gravel"   | 235.0             | 75.0   // About 29 and 16.
+  boulders           | "Boulders" | 413.0             | 165.0  // About 40 and 24.
+}
+
 const settling_seconds = 0.7
 const weathering_seconds = 16.0
 pub const quake_speed = 45.0
@@ -23,8 +27,12 @@ pub data Patch { freshness: F64 = 0.0, looseness: F64 = 0.0, flow: Vec2 = vec2(0
 // A ring of shaking that spreads from a place on the grid.
 data Quake { center: Vec2, strength: F64, radius: F64 = 0.0 }
 
-pub type Ground { pub readonly patches: List<Patch>, quakes: List<Quake> = [] }
-  where patches.size == grid.cell_count
+// A file from before there was a choice has no `kind`, and so is read as gravel.
+pub type Ground {
+  pub readonly patches: List<Patch>,
+  quakes: List<Quake> = [],
+  pub readonly kind: GroundKind = :gravel,
+} where patches.size == grid.cell_count
 
 pub Ground is Bytes
 
@@ -45,10 +53,12 @@ fn Quake.is_sound(self) -> Bool {
   @center.length() <= vast and 0.0 <= @strength <= 1.0 and 0.0 <= @radius <= quake_range
 }
 
+pub fn Ground.set_kind(edit self, kind: GroundKind) { @kind = kind }
+
 // Some cells are rougher than others, which frays a landslide's edges.
 pub fn Ground.grip(self, cell: Cell) -> Grip {
   roughness = 0.8 + 0.4 * F64(shading.random(cell))
-  grip = settled_grip + (loose_grip - settled_grip) * @patches[cell].looseness
+  grip = @kind.settled_grip + (@kind.loose_grip - @kind.settled_grip) * @patches[cell].looseness
   (grip * roughness).to_int_clamped(0, slope.sheer)
 }
 

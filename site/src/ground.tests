@@ -11,8 +11,9 @@ test "a slide uncovers fresh gravel, which darkens again" {
   expect ground.patches[0].freshness < 0.05
 }
 
-test "gravel grips less after a slide, until it settles" (cell: Cell) {
+test "any ground grips less after a slide, until it settles" (cell: Cell, kind: GroundKind) {
   var ground = Ground()
+  ground.set_kind(kind)
   settled = ground.grip(cell)
   ground.follow_slide(cell, :south)
   expect 0 < ground.grip(cell) < settled
@@ -35,11 +36,14 @@ type Disturbance = nothing | leaving | landing | quake
 
 fn degrees(grip: Grip) -> F64 { (F64(grip) / 1000.0).sqrt().asin() * 180.0 / math.pi }
 
-test "grip is about 29 degrees when settled, and 16 when it has just moved or been shaken" {
+test "each ground has its angle when settled, and a lower one when just moved or shaken" {
   cells = List.filled_by(grid.cell_count, cell => Cell(cell))
   var ground = Ground()
-  (disturb, expected) =
-    each((Disturbance.nothing, 29.0), (:leaving, 16.0), (:landing, 16.0), (:quake, 16.0))
+  (kind, settled, loose) =
+    each((GroundKind.sand, 20.0, 12.0), (:gravel, 29.0, 16.0), (:boulders, 40.0, 24.0))
+  ground.set_kind(kind)
+  disturb = each(Disturbance.all)
+  expected = if disturb is :nothing { settled } else { loose }
   for cell in cells {
     match disturb {
       :nothing => {}
@@ -56,4 +60,18 @@ test "grip is about 29 degrees when settled, and 16 when it has just moved or be
   angles = cells.map(cell => degrees(ground.grip(cell)))
   expect (angles.sum() / F64(angles.size) - expected).abs() < 0.5
   expect angles.all(angle => (angle / expected - 1.0).abs() < 0.13)
+}
+
+test "however loose a place is, gravel grips it better than sand, and boulders better still" (
+  cell: Cell,
+  looseness: u8,
+) {
+  var ground = Ground(), grips = List<Grip>()
+  ground.patches[cell].looseness = F64(looseness) / 255.0
+  for kind in [GroundKind.sand, :gravel, :boulders] {
+    ground.set_kind(kind)
+    grips.push(ground.grip(cell))
+  }
+
+  expect 0 < grips[0] < grips[1] < grips[2]
 }

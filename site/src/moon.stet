@@ -5,7 +5,7 @@ import ./flight
 import ./geometry { Vec2, Vec3, vec2 }
 import ./gravity { Field }
 import ./grid { Cell, Heading }
-import ./ground { Ground }
+import ./ground { Ground, GroundKind }
 import ./mass { Mass }
 import ./rubble { Rubble, SavedRubble }
 import ./shapes { Shape }
@@ -312,6 +312,8 @@ pub fn Moon.recall(edit self, at: Vec3, velocity: Vec3, is_poured: Bool = false)
 pub fn Moon.shake(edit self, in_sky: Vec2, strength: F64) {
   @ground.start_quake(@spin.to_moon(in_sky) + @mass.center, strength)
 }
+
+pub fn Moon.set_ground(edit self, kind: GroundKind) { @ground.set_kind(kind) }
 
 pub fn Moon.steer(edit self, change: fn(edit Grain)) { @rubble.steer(change) }
 

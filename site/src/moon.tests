@@ -169,9 +169,12 @@ fn too_steep(moon: Moon) -> Int {
 }
 
 test "every pile gets its turn, so a moon settles until no slope exceeds its grip" {
+  set_time_limit(5m)
   var moon = Moon(each(Shape.all), 0.2)
+  (kind, seconds) = each((GroundKind.sand, 60), (:gravel, 15), (:boulders, 15))
+  moon.set_ground(kind)
   expect too_steep(moon) > 0
-  run(edit moon, 15)
+  run(edit moon, seconds)
   expect too_steep(moon) == 0
 }
 
@@ -259,4 +262,15 @@ test "of 34,000 grains that land at once, 30,000 roll on and the rest wait where
   moon.fly()
   expect moon.rubble.flying.is_empty()
   expect 4000 < moon.rubble.piles[grid.nearest(moon.mass.center)] < 4500
+}
+
+test "in 20 seconds a still clover slumps most on sand, and least on boulders" {
+  set_time_limit(5m)
+  (kind, fewest, most) =
+    each((GroundKind.sand, 22_001, 300_000), (:gravel, 10_000, 20_000), (:boulders, 3000, 9000))
+  var moon = Moon(:clover, 0.0)
+  moon.set_ground(kind)
+  fresh = copy moon.rubble.piles
+  run(edit moon, 20)
+  expect fewest <= moved(fresh, moon.rubble.piles) <= most
 }

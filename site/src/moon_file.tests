@@ -1,10 +1,17 @@
+import bytes { Bytes }
 import codec
 import sha256
-import ./geometry { vec2, vec3 }
+import ./dice { Dice }
+import ./geometry { Vec2, vec2, vec3 }
+import ./gravity { Field }
+import ./ground { Patch }
 import ./hand { Tool }
 import ./helpers { is_same }
+import ./impact { Flash }
+import ./mass { Mass }
 import ./moon { Moon }
-import ./rubble { Rubble }
+import ./rubble { Rubble, SavedRubble }
+import ./seasons { Year }
 import ./shapes { Shape }
 import ./spin { Spin }
 import ./swarm { Grain }
@@ -262,10 +269,46 @@ table earlier_digest(shape: Shape) -> Str {
   :clover => "c4c0b356ca82a739"
 }
 
-test "the same play gives the very moon that it always has" {
+// The layout of those files.
+data EarlierQuake { center: Vec2, strength: F64, radius: F64 }
+data EarlierGround { patches: List<Patch>, quakes: List<EarlierQuake> }
+EarlierGround is Bytes { removed = ["kind"] }
+
+data EarlierMoon {
+  rubble: SavedRubble,
+  mass: Mass,
+  field: Field,
+  ground: EarlierGround,
+  lately_slid: F64,
+  lately_shed: F64,
+  spin: Spin,
+  dice: Dice,
+}
+
+data EarlierWorld {
+  moon: EarlierMoon,
+  flashes: List<Flash>,
+  view_radius: F64,
+  time: F64,
+  year: Year,
+}
+
+EarlierWorld is Bytes
+
+fn earlier_file(world: World) -> List<u8> {
+  earlier = bytes.try_decode<EarlierWorld>(bytes.encode(world.saved())) else panic("it's a moon")
+  concat([first_line, bytes.encode(earlier)])
+}
+
+test "play on gravel gives the very moon that it always has, and an earlier file opens as that" {
   set_time_limit(5m)
   shape = each(Shape.all)
-  expect digest(write(played(shape))) == earlier_digest(shape)
+  world = played(shape)
+  contents = earlier_file(world)
+  expect digest(contents) == earlier_digest(shape)
+
+  opened = read(contents)
+  expect is_same(opened, world) and opened.moon.ground.kind == :gravel
 }
 
 fn digest(contents: [u8]) -> Text { codec.hex(sha256.sha256(contents)[..8]) }
