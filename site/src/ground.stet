@@ -13,6 +13,12 @@ pub table GroundKind | label: Str | settled_grip: F64 | loose_grip: F64 {
   boulders           | "Boulders" | 413.0             | 165.0  // About 40 and 24.
 }
 
+pub table after(kind: GroundKind) -> GroundKind {
+  :sand     => :gravel
+  :gravel   => :boulders
+  :boulders => :sand
+}
+
 const settling_seconds = 0.7
 const weathering_seconds = 16.0
 pub const quake_speed = 45.0

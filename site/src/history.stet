@@ -29,7 +29,8 @@ spec fn History.has_remembered(self, before: History) -> Bool {
 // Whether a request is one that Undo goes back to just before.
 spec fn History.is_new_step(self, request: Request, asked_at: MonotonicTime) -> Bool {
   @world.hand is none and match request {
-    :open(_) | :order(:press(_, _) | :start_over(_, _)) => true
+    :open(_) | :order(:press(_, _) | :start_over(_, _) | :next_ground) => true
+    :order(:set_ground(kind)) => kind != @world.moon.ground.kind
     :order(:set_spin(_) | :nudge_spin(_)) => not (@spun_at is some(last) and asked_at - last <= 1s)
     :order(:move(_) | :release) | :undo => false
   }
@@ -71,6 +72,7 @@ pub fn History.obey(edit self, take request: Request, asked_at: MonotonicTime) {
 fn History.follow(edit self, order: Order, asked_at: MonotonicTime) {
   match order {
     :press(_, _) | :start_over(_, _) => @remember()
+    :set_ground(_) | :next_ground => if not @world.ignores(order) { @remember() }
     :set_spin(_) | :nudge_spin(_) => {
       is_in_run = @spun_at is some(last) and asked_at - last <= longest_gap
       if not is_in_run { @remember() }

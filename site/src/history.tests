@@ -1,4 +1,5 @@
 import ./geometry { vec2 }
+import ./ground { GroundKind }
 import ./helpers { grains_in, has_same_grains, is_same }
 import ./shapes { Shape }
 
@@ -130,7 +131,23 @@ test "one Undo takes back three minutes of seasons, which take over again 25 sec
   expect history.world.season() == some(:quickening) and history.can_undo()
 }
 
-type Play = press | release | spin | new_moon | open | undo
+test "Undo takes back a change to sand with all its slides, and the moon rests as it did" {
+  set_time_limit(5m)
+  var history = fresh(:clover, 0.0)
+  ask(edit history, :order(:set_ground(:boulders)))
+  run(edit history, 15.0)
+  before = copy history.world
+  ask(edit history, :order(:next_ground))
+  run(edit history, 2.0)
+  expect history.world.moon.rubble.piles != before.moon.rubble.piles
+
+  ask(edit history, :undo)
+  expect is_same(history.world, before) and history.world.moon.ground.kind == :boulders
+  run(edit history, 5.0)
+  expect has_same_grains(history.world.moon.rubble, before.moon.rubble)
+}
+
+type Play = press | release | spin | ground(GroundKind) | next_ground | new_moon | open | undo
 type Gap = short | one_second | long
 
 table milliseconds(gap: Gap) -> Int {
@@ -147,7 +164,8 @@ test "Undo agrees with a plain list, whatever is done and however quickly" (
 ) {
   set_time_limit(5m)
   var history = fresh(:ball, 0.2)
-  other = World(:peanut, 2)
+  var other = World(:peanut, 2)
+  other.obey(:set_ground(:boulders))
   var befores = List<World>(), latest: Done? = none, is_pressed = false, now = 0
   for (play, gap) in plays {
     now += milliseconds(gap)
@@ -157,12 +175,19 @@ test "Undo agrees with a plain list, whatever is done and however quickly" (
       :press => :order(:press(vec2(0, 0), :scoop))
       :release => :order(:release)
       :spin => :order(:nudge_spin(0.02))
+      :ground(kind) => :order(:set_ground(kind))
+      :next_ground => :order(:next_ground)
       :new_moon => :order(:start_over(:clover, 1))
       :open => :open(other)
       :undo => :undo
     }
 
     history.obey(request, after(now))
+    if play == Play.ground(before.moon.ground.kind) {
+      expect is_same(history.world, before) and history.earlier.size == befores.size
+      continue
+    }
+
     if play is :undo {
       if befores.pop() is some(expected) { expect is_same(history.world, expected) }
     } else {
@@ -177,7 +202,8 @@ test "Undo agrees with a plain list, whatever is done and however quickly" (
 
     if play is :open { expect is_same(history.world, other) }
     latest = Done { play, at: now, was_pressed: is_pressed }
-    is_pressed = play is :press or (is_pressed and play is :spin | :new_moon)
+    is_pressed =
+      play is :press or (is_pressed and play is :spin | :ground(_) | :next_ground | :new_moon)
     expect (history.world.hand is not none) == is_pressed
     expect history.earlier.size == befores.size
     history.step()

@@ -4,7 +4,7 @@ import sha256
 import ./dice { Dice }
 import ./geometry { Vec2, vec2, vec3 }
 import ./gravity { Field }
-import ./ground { Patch }
+import ./ground { GroundKind, Patch }
 import ./hand { Tool }
 import ./helpers { is_same }
 import ./impact { Flash }
@@ -64,6 +64,18 @@ test "a moon that's written in the instant after a strike goes on just the same"
   run(edit world, 1)
   run(edit opened, 1)
   expect is_same(opened, world) and not world.flashes.is_empty()
+}
+
+test "a moon comes back on its own ground, whichever was chosen, and goes on just the same" {
+  set_time_limit(5m)
+  var kept = busy_world(), present = World(:ball, 9)
+  kind = each(GroundKind.all)
+  kept.obey(:set_ground(kind))
+  present.obey(:set_ground(each(GroundKind.all)))
+  present.bring_back(read(write(kept)))
+  run(edit kept, 1)
+  run(edit present, 1)
+  expect is_same(present, kept) and present.moon.ground.kind == kind
 }
 
 test "a moon keeps its place in the seasons, which wait 25 seconds" {
@@ -159,7 +171,12 @@ test "a file is refused for a spin of 5, a grain in no hand, too many strikes or
   expect read(concat([first_line, List.filled(largest, u8(0))])) fails Refusal.too_large
 }
 
-type Play = press(x: i8, y: i8, Tool) | move(x: i8, y: i8) | spin(i8) | new_moon(Shape, u8)
+type Play =
+  | press(x: i8, y: i8, Tool)
+  | move(x: i8, y: i8)
+  | spin(i8)
+  | ground(GroundKind)
+  | new_moon(Shape, u8)
 
 test "a moon is within the limits after any play, once it's let go" (plays: [Play; 5]) {
   set_time_limit(10m)
@@ -169,6 +186,7 @@ test "a moon is within the limits after any play, once it's let go" (plays: [Pla
       :press(x, y, tool) => :press(vec2(F64(x), F64(y)) / 160.0, tool)
       :move(x, y) => :move(vec2(F64(x), F64(y)))
       :spin(rate) => :set_spin(F64(rate) / 100.0)
+      :ground(kind) => :set_ground(kind)
       :new_moon(shape, seed) => :start_over(shape, seed)
     })
 
@@ -182,6 +200,7 @@ test "a moon is within the limits after any play, once it's let go" (plays: [Pla
 test "a moon is within the limits as it's spun to nothing, and then as a year rains it back" {
   set_time_limit(10m)
   var world = World(:peanut, 1)
+  world.obey(:set_ground(each(GroundKind.all)))
   while not world.moon.mass.is_spent() {
     for _ in 0..127 {
       world.obey(:set_spin(0.9))

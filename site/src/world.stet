@@ -2,6 +2,7 @@
 import bytes { Bytes }
 import ./geometry { Vec2 }
 import ./grid { Cell }
+import ./ground { GroundKind }
 import ./hand { Hand, Tool }
 import ./impact { Flash }
 import ./moon { Moon, SavedMoon, step_seconds }
@@ -16,6 +17,8 @@ pub type Order =
   | release
   | set_spin(rate: F64)
   | nudge_spin(change: F64)
+  | set_ground(GroundKind)
+  | next_ground
   | start_over(Shape, seed: u16)
 
 const close_view = 56.0
@@ -83,9 +86,19 @@ pub fn World.restore(take saved: SavedWorld) -> World? {
   }
 }
 
+// Whether an order asks for the ground that the moon already has.
+pub fn World.ignores(self, order: Order) -> Bool {
+  order is :set_ground(kind) and kind == @moon.ground.kind
+}
+
 pub fn World.obey(edit self, order: Order) {
-  // Every order puts nature off for 25 seconds, even one that replaces the whole world.
-  claim identical(@nature_resumes_at, @time + 25.0)
+  // Choosing the ground that's already chosen does nothing. Every other order puts nature off for
+  // 25 seconds, even one that replaces the whole world.
+  claim if order is :set_ground(kind) and kind == old @moon.ground.kind {
+    identical(self, old self)
+  } else {
+    identical(@nature_resumes_at, @time + 25.0)
+  }
 
   // There's a hand from each press until its release, whatever else is asked for in between.
   claim (@hand is not none) == match order {
@@ -98,6 +111,7 @@ pub fn World.obey(edit self, order: Order) {
   claim order is :press(_, :strike) | :start_over(_, _)
     or @moon.rubble.piles == old @moon.rubble.piles
 
+  if @ignores(order) { return }
   match order {
     :press(at, tool) => @press(at * @view_radius, tool)
     :move(to) => if edit @hand is some(held) { held.move(edit @moon, to * @view_radius) }
@@ -107,6 +121,8 @@ pub fn World.obey(edit self, order: Order) {
     }
     :set_spin(rate) => @moon.spin.set_rate(rate)
     :nudge_spin(change) => @moon.spin.set_rate(@moon.spin.rate + change)
+    :set_ground(kind) => @moon.set_ground(kind)
+    :next_ground => @moon.set_ground(ground.after(@moon.ground.kind))
     :start_over(shape, seed) => @start_over(shape, seed)
   }
 
@@ -116,7 +132,9 @@ pub fn World.obey(edit self, order: Order) {
 // A pointer that's still pressed stays where it is in the window, though the view starts over.
 fn World.start_over(edit self, shape: Shape, seed: u16) {
   pressed = @hand.map(held => held.afresh_at(held.at * (close_view / @view_radius)))
+  kind = @moon.ground.kind
   self = World { ..World(shape, seed), hand: pressed }
+  @moon.set_ground(kind)
 }
 
 // Whether this is the kept world in every part, with no hand on it and 25 seconds to wait.

@@ -1,5 +1,5 @@
 import ./geometry { vec2 }
-import ./helpers { grains_in }
+import ./helpers { grains_in, moved }
 
 fn drag(edit world: World, path: [Vec2]) {
   world.obey(:press(path[0], :scoop))
@@ -33,6 +33,7 @@ test "a fresh moon stays within the circle that fits the window, however it has 
   (shape, seed) =
     each((Shape.potato, 187), (Shape.peanut, 875), (Shape.ball, 302), (Shape.clover, 535))
   var world = World(shape, u16(seed))
+  world.obey(:set_ground(each(GroundKind.all)))
   for _ in 0..17 * 60 {
     expect world.moon.mass.reach + 1.0 < world.view_radius
     world.step()
@@ -174,7 +175,7 @@ test "a moon can be spun to nothing, and then poured or rained back" {
   expect world.moon.mass.grains > 10_000
 }
 
-type Play = press(x: i8, y: i8, Tool) | move(x: i8, y: i8) | release | spin(i8)
+type Play = press(x: i8, y: i8, Tool) | move(x: i8, y: i8) | release | spin(i8) | ground(GroundKind)
 
 fn place(x: i8, y: i8) -> Vec2 { vec2(F64(x), F64(y)) / 40.0 }
 
@@ -187,6 +188,7 @@ test "no play loses a grain, or makes a number that isn't one" (plays: [Play; 6]
       :move(x, y) => :move(place(x, y))
       :release => :release
       :spin(rate) => :set_spin(F64(rate) / 100.0)
+      :ground(kind) => :set_ground(kind)
     })
 
     for _ in 0..3 { world.step() }
@@ -222,4 +224,75 @@ test "a scoopful stays in flight however far it's carried, until it's let go" {
   world.obey(:release)
   world.step()
   expect (world.moon.rubble.flying.size, world.moon.rubble.escaped) == (0, escaped + 1300)
+}
+
+// Setting the spin again every ten seconds keeps the seasons off.
+fn run_still(edit world: World, seconds: Int) {
+  for second in 0..seconds {
+    if second % 10 == 0 { world.obey(:set_spin(0.0)) }
+    run(edit world, 1)
+  }
+}
+
+fn expect_rest(edit world: World, seconds: Int) {
+  before = copy world.moon.rubble.piles
+  for _ in 0..seconds * 60 {
+    world.step()
+    expect world.moon.rubble.piles == before
+  }
+}
+
+fn pale_piles(world: World) -> Int {
+  world.moon.mass.cells.count(cell => world.moon.ground.patches[cell].freshness > 0.5)
+}
+
+test "a resting clover holds on boulders, slides pale on sand, and then holds on gravel" {
+  set_time_limit(5m)
+  var world = World(:clover, 1)
+  run_still(edit world, 35)
+  var on_boulders = copy world
+  on_boulders.obey(:set_ground(:boulders))
+  expect_rest(edit on_boulders, 20)
+
+  resting = copy world
+  world.obey(:set_ground(:sand))
+  run_still(edit world, 5)
+  expect pale_piles(resting) == 0 and pale_piles(world) > 500
+  run_still(edit world, 15)
+  expect moved(resting.moon.rubble.piles, world.moon.rubble.piles) > 12_000
+  run_still(edit world, 40)
+  expect_rest(edit world, 1)
+
+  world.obey(:set_ground(:gravel))
+  expect_rest(edit world, 20)
+}
+
+test "the ground starts as gravel, goes round in the table's order, and stays for a new moon" {
+  var world = World(:potato, 1)
+  expect world.moon.ground.kind == :gravel
+  for expected in [GroundKind.boulders, :sand, :gravel] {
+    world.obey(:next_ground)
+    expect world.moon.ground.kind == expected
+    world.obey(:start_over(:peanut, 2))
+    expect world.moon.ground.kind == expected
+  }
+}
+
+test "only a real change of ground puts the seasons off, and they never change it" {
+  set_time_limit(5m)
+  var world = World(:potato, 1)
+  run(edit world, 3)
+  world.obey(:set_ground(:gravel))
+  expect world.season() == some(:quickening)
+
+  world.obey(:set_ground(:boulders))
+  for _ in 0..25 * 60 - 1 {
+    world.step()
+    expect world.season() is none
+  }
+
+  for _ in 0..2 { world.step() }
+  expect world.season() == some(:quickening)
+  run(edit world, 120)
+  expect world.moon.ground.kind == :boulders
 }
