@@ -17,6 +17,10 @@ pub view About(children: view(), on.close) {
         "that the sun hasn't yet darkened. On the dotted line, spin cancels gravity. A tip that "
         "reaches the line sheds its gravel into space."
       </p>
+      <p>
+        "Nobody knows how well real rubble grips, so Ground gives you three guesses. Once settled, "
+        "Sand holds a slope of about 20°, Gravel 29° and Boulders 40°, and less when just moved."
+      </p>
       <p>"Leave the moon alone for a while, and sunlight and meteors take over."</p>
       children()
       <button on.click={on.close()}>"Close"</button>

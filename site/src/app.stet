@@ -4,6 +4,7 @@ import gpu
 import graphics
 import widgets/dialog
 import ./controls { Cross, Toolbar }
+import ./ground { GroundKind }
 import ./hand { Hand }
 import ./history { History }
 import ./impact
@@ -42,6 +43,9 @@ var has_gpu: Bool? = none
 var latest: Reading? = none
 var can_undo = false
 
+// The toolbar keeps no choice of its own, so it can't show one ground while the moon has another.
+var ground_kind: GroundKind? = none
+
 // A browser may take its GPU away, as after a long sleep, and then have none for a while.
 task find_gpu {
   loop {
@@ -69,6 +73,7 @@ task play {
     was_asked = not requests.is_empty()
     for (request, asked_at) in take requests { history.obey(request, asked_at) }
     controls.show_to_shelf(history.world)
+    @ground_kind = history.world.moon.ground.kind
     if @has_gpu != true {
       scene = Scene()
       continue
@@ -106,11 +111,12 @@ view Page() {
       <h1>"Spinning a Rubble Moon"</h1>
       <p>"Its own shape and spin decide which way is down."</p>
     </header>
-    if @latest is some(latest) {
+    if @latest is some(latest) and @ground_kind is some(ground_kind) {
       <Cross/>
       <Readout reading={latest} shows_slopes={controls.shows_slopes}/>
       <Toolbar
         rate={latest.rate}
+        ground_kind={ground_kind}
         can_pour={latest.census.escaped > 0}
         waits_to_pour={latest.waits_to_pour}
         can_undo={@can_undo}

@@ -1,7 +1,7 @@
 import test_tabs { BoundingBox, BrowserTab, TestColor, css, open_blank_tab, open_tab, wait }
 import ./geometry { vec2 }
 import ./hand { Tool }
-import ./page_helpers { choose_moon, counts, grains, open_undrawn }
+import ./page_helpers { choose_moon, chosen_ground, counts, grains, open_undrawn }
 import ./shapes
 
 with test_tabs
@@ -347,6 +347,8 @@ test "the about box explains the moon, and lists the keys" {
   expect tab.is_visible("Which way is down?") and tab.is_visible("Pause or play")
   expect tab.has_text(css("dl.shortcuts"), "Undo")
   expect tab.has_text(css("dl.shortcuts"), "Open the shelf")
+  expect tab.has_text(css("dl.shortcuts"), "Choose the next ground") and tab.is_visible("G")
+  expect tab.has_text(css("dialog"), "Sand holds a slope of about 20°, Gravel 29° and Boulders 40°")
   tab.click("Close")
   expect not tab.is_visible("Which way is down?")
 }
@@ -430,7 +432,7 @@ test "any sideways phone shows every control and count, outside the circle that 
     }
 
     for (panel, parts, count) in [
-      (".toolbar", "button:not([role=menuitem]), input", 10),
+      (".toolbar", "button:not([role=menuitem]), input", 13),
       (".readout", "dt, dd", 10),
     ] {
       boxes = tab.bounding_boxes(css("{panel} :is({parts})"))
@@ -604,5 +606,118 @@ test "Undo and the shelf each end a finger's press, so that it scoops no more" {
     wait(500ms)
     expect counts(tab).1 <= in_flight
     tab.finger_up()
+  }
+}
+
+test "the page opens on Gravel, G goes round, and a choice outlasts New moon but not a reload" {
+  set_time_limit(10m)
+  tab = open_undrawn()
+  expect tab.texts(css(".ground button")) == ["Sand", "Gravel", "Boulders"]
+  expect chosen_ground(tab) == "Gravel"
+  for expected in ["Boulders", "Sand", "Gravel"] {
+    tab.press("g")
+    expect chosen_ground(tab) == expected
+  }
+
+  tab.click("Sand")
+  choose_moon(tab, "Peanut")
+  expect chosen_ground(tab) == "Sand"
+  tab.reload()
+  wait(200ms)
+  expect chosen_ground(tab) == "Gravel"
+}
+
+test "each press of G counts once, however quick or long, and Undo goes back over each" {
+  set_time_limit(10m)
+  tab = open_undrawn()
+  tab.press("g")
+  tab.key_down("g")
+  tab.key_repeat("g")
+  tab.key_up("g")
+  expect chosen_ground(tab) == "Sand"
+  tab.press_in("Gravel", "enter")
+  expect chosen_ground(tab) == "Gravel"
+
+  for expected in ["Sand", "Boulders", "Gravel"] {
+    tab.click("Undo")
+    expect chosen_ground(tab) == expected
+  }
+
+  expect tab.is_disabled("Undo")
+}
+
+test "a season carries on if Gravel is chosen again, and stops for Boulders" {
+  set_time_limit(10m)
+  tab = open_undrawn()
+  wait(2.5s)
+  tab.click("Gravel")
+  expect chosen_ground(tab) == "Gravel" and tab.count(css(".season")) == 1
+  tab.click("Boulders")
+  expect chosen_ground(tab) == "Boulders" and tab.count(css(".season")) == 0
+}
+
+test "a scoop keeps its grains and digs on through a change of ground" {
+  set_time_limit(10m)
+  tab = open_undrawn()
+  tab.type("Spin", "0")
+  tab.press("x")
+  wait(1s)
+  held = grains(tab, "in-flight")
+  tab.press("g")
+  expect chosen_ground(tab) == "Boulders" and held > 5000
+  wait(2s)
+  expect grains(tab, "in-flight") == 14_000
+  tab.press("x")
+  wait(4s)
+  expect grains(tab, "in-flight") < 4000
+}
+
+test "a second finger can choose the ground while the first goes on scooping" {
+  set_time_limit(10m)
+  tab = open_undrawn()
+  tab.type("Spin", "0")
+  tab.finger_down(css("canvas"), 390.0, 180.0)
+  wait(300ms)
+  tab.finger_down("Sand", 10.0, 10.0, finger: 2)
+  tab.finger_up(finger: 2)
+  expect chosen_ground(tab) == "Sand"
+  wait(2s)
+  expect grains(tab, "in-flight") == 14_000
+}
+
+test "the toolbar shows a change of ground even while the GPU is away" {
+  set_time_limit(10m)
+  tab = open_undrawn()
+  tab.lose_gpu(missing_for: 10s)
+  wait(200ms)
+  tab.click("Sand")
+  expect chosen_ground(tab) == "Sand"
+}
+
+test "on any phone each ground can be read and tapped, and the panels leave a peanut clear" {
+  set_time_limit(10m)
+  tab = open_blank_tab()
+  tab.add_touch_screen()
+  tab.add_gpu()
+  tab.set_gpu_drawing(false)
+  tab.set_frame_rate(15)
+  tab.visit("/")
+  wait(200ms)
+  tab.tap("Pour")
+  for (width, height) in [(780, 360), (667, 375), (390, 780)] {
+    tab.resize(width, height)
+    window = BoundingBox { x: 0.0, y: 0.0, width: F64(width), height: F64(height) }
+    for kind in ["Sand", "Gravel", "Boulders"] {
+      tab.tap(kind)
+      expect chosen_ground(tab) == kind and not tab.overflows_horizontally(kind)
+      button = tab.bounding_box(kind)
+      expect is_inside(button, window) and min(button.width, button.height) >= 32.0
+
+      // The longest of the thousand peanuts reaches 52.8 cells, and the view reaches 56.
+      cell = F64(min(width, height)) / 112.0
+      for panel in tab.bounding_boxes(css(".toolbar, .hint, .readout")) {
+        expect distance_from_middle(panel, width, height) > 54.0 * cell
+      }
+    }
   }
 }

@@ -5,6 +5,7 @@ import widgets/shortcuts
 import widgets/tooltips
 import ./about { About }
 import ./geometry { Vec2, vec2 }
+import ./ground { GroundKind }
 import ./hand { Tool }
 import ./history { Request }
 import ./shapes { Shape }
@@ -112,6 +113,7 @@ type Key =
   | aim(way: Vec2)
   | clockwise
   | counterclockwise
+  | next_ground
   | slopes
   | pause
   | undo
@@ -128,6 +130,7 @@ const keys: List<shortcuts.Command<Key>> = [
   shortcuts.Command { id: :aim(vec2(0, 1)), label: "Move the cross down", keys: "shift+down" },
   shortcuts.Command { id: :clockwise, label: "Spin more clockwise", keys: "right" },
   shortcuts.Command { id: :counterclockwise, label: "Spin more counterclockwise", keys: "left" },
+  shortcuts.Command { id: :next_ground, label: "Choose the next ground", keys: "g" },
   shortcuts.Command { id: :slopes, label: "Show or hide the slopes", keys: "s" },
   shortcuts.Command { id: :pause, label: "Pause or play", keys: "p" },
   shortcuts.Command { id: :undo, label: "Undo", keys: "mod+z" },
@@ -144,6 +147,7 @@ pub fn hear_key(event: KeyEvent) {
     :aim(way) => move_cross(way)
     :clockwise => give(:nudge_spin(0.02))
     :counterclockwise => give(:nudge_spin(-0.02))
+    :next_ground => if not event.repeat { give(:next_ground) }
     :slopes => @shows_slopes = not @shows_slopes
     :pause => @is_paused = not @is_paused
     :undo => undo()
@@ -173,16 +177,41 @@ view ToolButton(choice: Tool, children: view()) {
   <button aria-pressed={@tool == choice} on.click={@tool = choice}>children()</button>
 }
 
-pub view Toolbar(rate: F64, can_pour: Bool, waits_to_pour: Bool, can_undo: Bool) {
+view GroundChoice(chosen: GroundKind) {
+  <div class="ground" role="group" aria-label="Ground">
+    <span aria-hidden="true">"Ground"</span>
+    <div class="segmented">
+      for kind in GroundKind.all {
+        // A browser sends no click for a second finger, while the first is on the scene.
+        <button
+          aria-pressed={kind == chosen}
+          on.click={give(:set_ground(kind))}
+          on.pointerdown={if @presser is some(:pointer(_)) { give(:set_ground(kind)) }}
+        >
+          {kind.label}
+        </button>
+      }
+    </div>
+  </div>
+}
+
+pub view Toolbar(
+  rate: F64,
+  ground_kind: GroundKind,
+  can_pour: Bool,
+  waits_to_pour: Bool,
+  can_undo: Bool,
+) {
   <div class="toolbar">
     <p class="hint">
       {hint(@tool, can_pour, waits_to_pour)}<br/>"Drag around it to change its spin."
     </p>
-    <div class="segmented" role="group" aria-label="Tool">
+    <div class="segmented tools" role="group" aria-label="Tool">
       <ToolButton choice={:scoop}><Icon name={icons.shovel}/>"Scoop"</ToolButton>
       <ToolButton choice={:pour}><Icon name={icons.mountain}/>"Pour"</ToolButton>
       <ToolButton choice={:strike}><Icon name={icons.zap}/>"Strike"</ToolButton>
     </div>
+    <GroundChoice chosen={ground_kind}/>
     <label class="spin">
       "Spin"
       <input

@@ -26,3 +26,9 @@ pub fn counts(tab: BrowserTab) -> (Int, Int, Int) {
   wait(140ms)
   (grains(tab, "on-moon"), grains(tab, "in-flight"), grains(tab, "escaped"))
 }
+
+// The ground that the toolbar shows as chosen, once the page has caught up.
+pub fn chosen_ground(tab: BrowserTab) -> Text {
+  wait(140ms)
+  tab.texts(css(".ground [aria-pressed=true]")).join(" and ")
+}

@@ -1,8 +1,9 @@
 import bytes
 import test_tabs { BrowserTab, css, open_blank_tab, open_tab, role, wait }
 import ./geometry { vec2, vec3 }
+import ./helpers { moved }
 import ./impact { Flash }
-import ./page_helpers { counts, open_undrawn }
+import ./page_helpers { choose_moon, chosen_ground, counts, open_undrawn }
 import ./shapes { Shape }
 import ./spin { Spin }
 import ./swarm { Grain }
@@ -61,7 +62,7 @@ test "the shelf lets go of a press, stops the moon, and takes the keys for the n
   show_shelf(tab)
   expect tab.is_focused("Name")
   before = counts(tab)
-  for key in ["s", "p", "3", "x", "k", "right", "ctrl+z"] { tab.press(key) }
+  for key in ["s", "p", "g", "3", "x", "k", "right", "ctrl+z"] { tab.press(key) }
   tab.type("Name", "Sp1x pk")
   wait(1s)
   expect counts(tab) == before and before.1 > 3000
@@ -72,6 +73,7 @@ test "the shelf lets go of a press, stops the moon, and takes the keys for the n
   tab.press("escape")
   expect tab.attribute("Scoop", "aria-pressed") == "true"
   expect tab.is_visible("Pause") and not tab.is_checked("Slopes")
+  expect chosen_ground(tab) == "Gravel"
   wait(1s)
   expect counts(tab).1 < before.1
 }
@@ -408,4 +410,57 @@ test "the page draws and plays a file that's at the limits, and can undo it" {
   tab.press("p")
   tab.click("Undo")
   expect counts(tab) == before
+}
+
+// The present moon, as its file has it.
+fn present_moon(tab: BrowserTab) -> Moon {
+  show_shelf(tab)
+  body = moon_file.read(present(tab)).moon
+  tab.click("Close")
+  body
+}
+
+test "choosing Sand for a paused clover changes only its grip, and the slides begin on Play" {
+  set_time_limit(20m)
+  tab = open_undrawn()
+  choose_moon(tab, "Clover")
+  for time in [10s, 10s, 10s, 5s] {
+    tab.type("Spin", "0.01")
+    tab.type("Spin", "0")
+    wait(time)
+  }
+
+  tab.press("p")
+  expect tab.texts(css(".mood")) == ["At rest"]
+  resting = present_moon(tab)
+  tab.click("Sand")
+  wait(1s)
+  expect chosen_ground(tab) == "Sand" and tab.is_visible("Play")
+  on_sand = present_moon(tab)
+  expect on_sand.rubble.piles == resting.rubble.piles and on_sand.spin == resting.spin
+  expect on_sand.ground.patches == resting.ground.patches and on_sand.ground.kind == :sand
+
+  tab.click("Play")
+  wait(1s)
+  expect tab.texts(css(".mood")) == ["Landslides"]
+  expect moved(resting.rubble.piles, present_moon(tab).rubble.piles) > 500
+}
+
+test "a kept moon brings its ground back to the toolbar, and New moon then keeps that" {
+  set_time_limit(10m)
+  tab = open_undrawn()
+  tab.click("Boulders")
+  show_shelf(tab)
+  keep(tab, "Steep")
+  tab.reload()
+  wait(200ms)
+  tab.click("Sand")
+  show_shelf(tab)
+  click_in_row(tab, 1, "Open")
+  expect chosen_ground(tab) == "Boulders"
+  choose_moon(tab, "Ball")
+  expect chosen_ground(tab) == "Boulders" and present_moon(tab).ground.kind == :boulders
+
+  for _ in 0..2 { tab.click("Undo") }
+  expect chosen_ground(tab) == "Sand"
 }
