@@ -39,6 +39,7 @@ pub type Ground {
   quakes: List<Quake> = [],
   pub readonly kind: GroundKind = :gravel,
 } where patches.size == grid.cell_count
+  claim every method except [set_kind] { @kind == old @kind }
 
 pub Ground is Bytes
 
@@ -59,10 +60,42 @@ fn Quake.is_sound(self) -> Bool {
   @center.length() <= vast and 0.0 <= @strength <= 1.0 and 0.0 <= @radius <= quake_range
 }
 
+pub spec fn Ground.differs_only_in_kind(self, other: Ground) -> Bool {
+  identical(self, Ground { ..other, kind: @kind })
+}
+
 pub fn Ground.set_kind(edit self, kind: GroundKind) { @kind = kind }
 
 // Some cells are rougher than others, which frays a landslide's edges.
 pub fn Ground.grip(self, cell: Cell) -> Grip {
+  // In any cell, settled or loose ground holds to within 13% of the angle for its kind. These are
+  // those limits as grips.
+  spec looseness = @patches[cell].looseness
+  claim if looseness == 0.0 {
+    match @kind {
+      :sand => 90 <= result <= 147
+      :gravel => 182 <= result <= 293
+      :boulders => 326 <= result <= 503
+    }
+  }
+
+  claim if looseness == 1.0 {
+    match @kind {
+      :sand => 33 <= result <= 54
+      :gravel => 58 <= result <= 96
+      :boulders => 128 <= result <= 207
+    }
+  }
+
+  // While it settles, it's somewhere between the two.
+  claim if 0.0 <= looseness <= 1.0 {
+    match @kind {
+      :sand => 33 <= result <= 147
+      :gravel => 58 <= result <= 293
+      :boulders => 128 <= result <= 503
+    }
+  }
+
   roughness = 0.8 + 0.4 * F64(shading.random(cell))
   grip = @kind.settled_grip + (@kind.loose_grip - @kind.settled_grip) * @patches[cell].looseness
   (grip * roughness).to_int_clamped(0, slope.sheer)

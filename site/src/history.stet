@@ -50,6 +50,10 @@ pub fn History.obey(edit self, take request: Request, asked_at: MonotonicTime) {
   spec asked = old request
   claim if before.is_new_step(asked, asked_at) { @has_remembered(before) }
   claim before.is_new_step(asked, asked_at) or asked is :undo or identical(@earlier, before.earlier)
+  claim if asked is :order(:set_ground(kind)) and kind == before.world.moon.ground.kind {
+    identical(self, before)
+  }
+
   claim if asked is :open(kept) { @world.is_return_of(kept) }
   claim if asked is :undo {
     if before.earlier.last() is some(latest) {

@@ -50,6 +50,7 @@ pub type Moon {
       @rubble.held_or_slid(cell) >= (old @rubble).held_or_slid(cell)
     }
   }
+  claim every method except [set_ground] { @ground.kind == old @ground.kind }
 
 // Whether a pile's slope exceeds its grip, under its own gravity and spin as they are now.
 spec fn Moon.gives_way(self, cell: Cell) -> Bool {
@@ -117,6 +118,11 @@ pub spec fn Moon.is_copy_of(self, other: Moon) -> Bool {
     and identical(@rubble.flying, other.rubble.flying)
     and @rubble.escaped == other.rubble.escaped
     and identical(self, Moon { ..other, rubble: @rubble })
+}
+
+// Whether two moons are alike in every part, but for their kind of ground.
+pub spec fn Moon.differs_only_in_grip(self, other: Moon) -> Bool {
+  @ground.differs_only_in_kind(other.ground) and identical(self, Moon { ..other, ground: @ground })
 }
 
 // This is none if the grains don't add up.

@@ -111,6 +111,21 @@ pub fn World.obey(edit self, order: Order) {
   claim order is :press(_, :strike) | :start_over(_, _)
     or @moon.rubble.piles == old @moon.rubble.piles
 
+  // The moon has the ground that was asked for, and no other order changes that, not even New moon.
+  claim @moon.ground.kind == match (order, old @moon.ground.kind) {
+    (:set_ground(kind), _) => kind
+    (:next_ground, :sand) => :gravel
+    (:next_ground, :gravel) => :boulders
+    (:next_ground, :boulders) => :sand
+    (_, kept) => kept
+  }
+
+  // A change of ground shakes nothing, and leaves the spin, the dice and any press as they were.
+  claim if order is :set_ground(_) | :next_ground {
+    @moon.differs_only_in_grip(old @moon)
+      and identical(self, World { ..old self, moon: @moon, nature_resumes_at: @nature_resumes_at })
+  }
+
   if @ignores(order) { return }
   match order {
     :press(at, tool) => @press(at * @view_radius, tool)
@@ -171,6 +186,9 @@ pub fn World.step(edit self) {
 
   claim never uses Year.step except [World.let_nature_work]
   claim never uses impact.strike except [World.let_nature_work]
+
+  // No season, meteor or tool changes the kind of ground.
+  claim @moon.ground.kind == old @moon.ground.kind
 
   // Nothing is dug up unless the person is scooping.
   claim before Hand.dig(_, _) { old @hand is some(held) and held.gesture is :using(:scoop) }
