@@ -28,3 +28,33 @@ I found two small bugs, and no panic, wrong count or lost moon.
 - **The built page, in Chromium with a software GPU.** Keys while the slider, the menu, About, the shelf or its question has the focus. A release over the toolbar, a second finger, and a canceled touch. 19 window sizes, beside the page from before Ground. Odd names, and a row that another tab deletes. Files that are empty, cut short, doubled or opened twice. A moon that the earlier page kept. Spinning a moon to nothing, downloading and opening it, and pouring it back.
 - **The rules, in tests that I didn't commit.** All 4,000 fresh moons fit in the 300,000 grains. Cases 1 to 3 held on 100 clovers, and I ran case 1's Gravel and Boulders on 600. After each of 960 turns of random play, the moon's file opened and went on byte for byte as the moon did. On each ground, a moon that was left alone for 20 years of seasons lasted, and its files opened.
 - **The proofs, with four slips planted in a copy.** They all still passed when Keep deleted from a full shelf and always said "Kept", when Keep and Download wrote a different moon, when `read` refused every moon of over 10 grains, and when a quake left the ground looser than wholly loose. README.md now says that those parts are only tested.
+
+## 2027-01-08, a second review, of eb71a27
+
+The code is the same as in the review above, so its two bugs are still open. I found two more, and no panic, wrong count or lost moon.
+
+### Bugs
+
+1. **A still moon that's been poured out to a long tip sheds for ever, and can spin itself up.**
+   - Input, on the page at 960 by 600: pause, choose Boulders, New moon and Peanut, set the spin to 0, and choose Pour. Play, and wait 12 seconds. Press on the right tip, at (699, 305), drag right at about 3.5 pixels a second for 25 seconds, and let go. Set the spin to 0 every 10 seconds, to keep the seasons off. Peanuts differ, and it took two of my three tries.
+   - Input, with no page: `World(:peanut, 1)` on Gravel. Set the spin to 0.9, and 20 seconds later hold it at 0 for 20. Press Pour on the farthest pile, move straight outward at 0.4 cells a second for 60 seconds, and let go. Keep the spin at 0.
+   - Right: the gravel lands or escapes, the moon comes to rest, and its spin stays near 0. README.md says that a still moon comes to rest. It also says that a grain which slides past 62 cells is shed at any spin, but not that this never ends.
+   - Seen: on the page, a white ball of gravel hangs on the tip. The readout said "Shedding gravel", an "endless" day and 3,440 in flight, both at the release and 3 minutes later. With no page, 8,444 are still in flight after 10 minutes, and none has escaped in the last 7.
+   - The worst that I saw: `World(:peanut, 3)` on Gravel, held at 0.9 for 25 seconds and at 0 for 20, and then poured on for 90 seconds at 1 cell past its reach, along x. It keeps 25,945 in flight for 10 minutes. With no hand, season or escaping grain, its spin goes from 0 to -0.09 in 24 seconds, which is a day of 19 hours.
+   - Each moon that did this reached about 62 cells or more. Four tries on Sand all stopped shedding.
+2. **The Spin slider's thumb is one move behind the pointer, and a move back to the last place is lost.**
+   - Input: pause. Drag the thumb to 0, go one pixel past it, come back that pixel, and let go. A mouse at 1280 by 720 and a finger at 390 by 780 do the same.
+   - Right: the spin is 0 and the day is "endless", since that's where the pointer was let go. The thumb stays under the pointer.
+   - Seen: the thumb shows 0 while it's held, but the spin is -0.01 and the day is "174 h 32 min". The thumb jumps to -0.01 on release.
+   - The error is as large as the last move. On a fresh ball, paused or not, drag from 0.52 to 0 in one move and back in another, and the moon is left stopped. Press and hold on the track at -0.5, and the moon turns backward while the thumb stays at 0.52 until the release.
+
+### For the owner to decide
+
+- **A double click on a kept moon's Open also presses on the scene.** The shelf has gone by the second click, which ends a pause and uses the tool if the moon is under it. At 1280 by 720, with Strike chosen, the fourth row's Open threw about 3,500 grains off the moon that it had just opened. The kept copy is unharmed.
+- **The letter keys follow the keyboard's layout.** With a Russian one, the G key does nothing.
+
+### What I tried
+
+- **Sculpting, on each ground, in a program that I didn't commit.** Pouring a tip outward, pouring all 300,000 grains onto the middle, scooping a moon away or through its waist, and 1,200 strikes on one spot. Each of those moons' files opened. Scooping one side moved grains on the other, for every shape and ground. I also dropped scoopfuls from 30 to 80 cells out, on Gravel.
+- **The built page, in Chromium with a software GPU, mostly with its draw calls turned off.** The slider by mouse, finger and keys. A double tap on Delete where the question's own Delete comes up under the finger, which deleted nothing. Enter held on Keep, two mouse buttons at once, and a click outside the menu or About. Losing the GPU or resizing during a scoop, windows from 1 pixel to 5,120 wide, leaving and coming Back, and forced colors. A full disk quota, and storage cleared while the shelf was open.
+- **Proved rules, on the page.** After five runs of eight random actions, each of the 40 Undos gave back the earlier moon's file, byte for byte. The readout's total was 300,000 whenever I read it.
