@@ -1,7 +1,7 @@
 import test_tabs { BoundingBox, BrowserTab, TestColor, css, open_blank_tab, open_tab, wait }
 import ./geometry { vec2 }
 import ./hand { Tool }
-import ./page_helpers { choose_moon, chosen_ground, counts, grains, open_undrawn }
+import ./page_helpers { choose_moon, chosen_ground, counts, day, grains, open_undrawn }
 import ./shapes
 
 with test_tabs
@@ -56,8 +56,6 @@ fn has_dot_above(tab: BrowserTab, height: Int) -> Bool {
     .filled_by(120, k => tab.color_at(css("canvas"), F64(494 + k % 12), F64(275 - height + k / 12)))
     .any(is_gold)
 }
-
-fn day(tab: BrowserTab) -> Text { tab.texts(css(".day dd"))[0] }
 
 test "the readout gives the day, and says where every grain is" {
   set_time_limit(10m)

@@ -1,19 +1,67 @@
 import test_tabs { BrowserTab, css, open_blank_tab, wait }
+import ./geometry { Vec2 }
 
 pub fn grains(tab: BrowserTab, kind: Str) -> Int {
   tab.texts(css(".{kind} dd"))[0].replace(",", "").to_int() else panic("a count isn't a number")
 }
 
+pub fn day(tab: BrowserTab) -> Text { tab.texts(css(".day dd"))[0] }
+
 // For tests that look at no pixel. Nothing is drawn, and the window is small.
 pub fn open_undrawn(browser: Str = "tab") -> BrowserTab {
   tab = open_blank_tab(browser)
+  visit_undrawn(tab, 780, 360)
+  tab
+}
+
+fn visit_undrawn(tab: BrowserTab, width: Int, height: Int) {
   tab.add_gpu()
   tab.set_gpu_drawing(false)
-  tab.resize(780, 360)
+  tab.resize(width, height)
   tab.set_frame_rate(15)
   tab.visit("/")
   wait(200ms)
+}
+
+// Its places are in the window, and it presses on whatever is on top there.
+pub type Pointer = mouse | finger
+
+// Nothing is drawn. A mouse has a laptop's window, and a finger an upright phone's.
+pub fn open_for(pointer: Pointer) -> BrowserTab {
+  tab = open_blank_tab()
+  match pointer {
+    :mouse => visit_undrawn(tab, 1280, 720)
+    :finger => {
+      tab.add_touch_screen()
+      visit_undrawn(tab, 390, 780)
+    }
+  }
+
   tab
+}
+
+pub fn Pointer.press(self, tab: BrowserTab, at: Vec2) {
+  match self {
+    :mouse => {
+      @move(tab, at)
+      tab.pointer_down()
+    }
+    :finger => tab.finger_down(css("html"), at.x, at.y)
+  }
+}
+
+pub fn Pointer.move(self, tab: BrowserTab, to: Vec2) {
+  match self {
+    :mouse => tab.point_at(css("html"), to.x, to.y)
+    :finger => tab.finger_move(css("html"), to.x, to.y)
+  }
+}
+
+pub fn Pointer.lift(self, tab: BrowserTab) {
+  match self {
+    :mouse => tab.pointer_up()
+    :finger => tab.finger_up()
+  }
 }
 
 pub fn choose_moon(tab: BrowserTab, shape: Str) {
