@@ -1,5 +1,7 @@
 import test_tabs { BrowserTab, css, wait }
+import ./dice { Dice }
 import ./page_helpers { Pointer, choose_moon, day, open_for }
+import ./reading { day_length }
 
 with test_tabs
 
@@ -50,4 +52,47 @@ test "a thumb that's dragged just past 0 and back leaves the moon still" {
 
   pointer.lift(tab)
   expect spin_shown(tab) == ("0", "endless")
+}
+
+test "in any drag, the thumb is under the pointer, and the spin is the one where it's let go" {
+  set_time_limit(20m)
+  (pointer, is_playing) = (each(Pointer.all), each(false, true))
+  tab = paused_ball(pointer)
+  var dice = Dice(u16(Int(pointer)) * 2 + if is_playing { 1 } else { 0 })
+
+  // With so few places, a drag often comes back to one. At the ends, a moon soon slows itself.
+  rates = [-0.9, 0.0, 0.52, 0.9]
+  for _ in 0..5 {
+    if is_playing { tab.press("p") }
+    var rate = rates[dice.below(rates.size)]
+    pointer.press(tab, place_on_slider(tab, rate))
+    for _ in 0..dice.below(4) {
+      wait([0s, 70ms, 200ms][dice.below(3)])
+      rate = rates[dice.below(rates.size)]
+      pointer.move(tab, place_on_slider(tab, rate))
+      expect tab.value("Spin").to_float() == rate
+    }
+
+    wait([0s, 600ms][dice.below(2)])
+    expect tab.value("Spin").to_float() == rate
+    pointer.lift(tab)
+    if is_playing { tab.press("p") }
+    (thumb_text, day_text) = spin_shown(tab)
+    expect thumb_text.to_float() == rate and day_text == day_length(rate)
+  }
+}
+
+test "a thumb that's held while the moon slows is one step of Undo, and then follows the moon" {
+  set_time_limit(10m)
+  tab = paused_ball(:mouse)
+  tab.press("p")
+  Pointer.mouse.press(tab, place_on_slider(tab, 0.9))
+  wait(2s)
+  expect tab.value("Spin") == "0.9" and day(tab) != "1 h 56 min"
+  Pointer.mouse.lift(tab)
+  wait(1s)
+  expect 0.7 < (tab.value("Spin").to_float() else 0.0) < 0.9
+  tab.press("p")
+  tab.click("Undo")
+  expect spin_shown(tab) == ("0.52", "3 h 21 min")
 }
