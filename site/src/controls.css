@@ -15,7 +15,7 @@
 }
 
 .spin, .switch, .ground { display: flex; align-items: center; gap: 0.6rem; margin: 0 0.5rem; }
-.spin input { width: 10rem; }
+.spin input { width: 10rem; touch-action: none; }
 .icons { display: flex; gap: 0.25rem; }
 
 .hint {

@@ -25,6 +25,10 @@ var presser: Presser? = none
 var cross: Vec2? = none
 const cross_step = 0.1
 
+// Where a pointer holds the slider's thumb, and since when. Otherwise the thumb follows the moon.
+data HeldThumb { rate: F64, since: MonotonicTime }
+var held_thumb: HeldThumb? = none
+
 // While the shelf is open, the moon stands still. `present` is a copy of it, from the next frame
 // on.
 pub var is_shelf_open = false
@@ -92,6 +96,7 @@ fn undo() {
 
 fn open_shelf(by_key: Bool) {
   if @presser is some(by) { end_press(by) }
+  @held_thumb = none
   (@is_shelf_open, @was_opened_by_key) = (true, by_key)
 }
 
@@ -195,6 +200,39 @@ view GroundChoice(chosen: GroundKind) {
   </div>
 }
 
+fn hold_thumb(rate: F64) { @held_thumb = HeldThumb { rate, since: Clock.monotonic() } }
+
+fn move_thumb(rate: F64) {
+  if @held_thumb is not none { hold_thumb(rate) }
+  give(:set_spin(rate))
+}
+
+// The moon's spin can drift while the thumb is held still, so letting go sets it again. That has
+// the time of the last move, so that Undo takes back the two together.
+fn let_go_of_thumb(moon_rate: F64) {
+  held = @held_thumb.take() else return
+  if held.rate != moon_rate { @requests.push((:order(:set_spin(held.rate)), held.since)) }
+}
+
+view SpinSlider(rate: F64) {
+  thumb = @held_thumb?.rate else rate
+
+  <label class="spin">
+    "Spin"
+    <input
+      type="range"
+      min={-spin.fastest}
+      max={spin.fastest}
+      step="0.01"
+      value={thumb}
+      on.pointerdown={if event.button == 0 { hold_thumb(rate) }}
+      on.input={move_thumb(value)}
+      on.pointerup={let_go_of_thumb(rate)}
+      on.pointercancel={let_go_of_thumb(rate)}
+    />
+  </label>
+}
+
 pub view Toolbar(
   rate: F64,
   ground_kind: GroundKind,
@@ -212,17 +250,7 @@ pub view Toolbar(
       <ToolButton choice={:strike}><Icon name={icons.zap}/>"Strike"</ToolButton>
     </div>
     <GroundChoice chosen={ground_kind}/>
-    <label class="spin">
-      "Spin"
-      <input
-        type="range"
-        min={-spin.fastest}
-        max={spin.fastest}
-        step="0.01"
-        value={rate}
-        on.input={give(:set_spin(value))}
-      />
-    </label>
+    <SpinSlider rate={rate}/>
     <label class="switch">
       <input type="checkbox" role="switch" checked={edit @shows_slopes}/>"Slopes"
     </label>

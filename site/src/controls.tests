@@ -86,7 +86,10 @@ test "a thumb that's held while the moon slows is one step of Undo, and then fol
   set_time_limit(10m)
   tab = paused_ball(:mouse)
   tab.press("p")
-  Pointer.mouse.press(tab, place_on_slider(tab, 0.9))
+  Pointer.mouse.press(tab, place_on_slider(tab, 0.7))
+
+  // It's let go over the scene, past the slider's end.
+  Pointer.mouse.move(tab, vec2(1200, 400))
   wait(2s)
   expect tab.value("Spin") == "0.9" and day(tab) != "1 h 56 min"
   Pointer.mouse.lift(tab)
