@@ -1,5 +1,6 @@
 import ./geometry { vec2 }
 import ./helpers { grains_in, moved }
+import ./reading { Reading, day_length }
 
 fn drag(edit world: World, path: [Vec2]) {
   world.obey(:press(path[0], :scoop))
@@ -295,4 +296,61 @@ test "only a real change of ground puts the seasons off, and they never change i
   expect world.season() == some(:quickening)
   run(edit world, 120)
   expect world.moon.ground.kind == :boulders
+}
+
+fn hold_still(edit world: World, steps: Int) {
+  for _ in 0..steps {
+    world.obey(:set_spin(0.0))
+    world.step()
+  }
+}
+
+// Presses Pour on the farthest pile, and moves straight outward at `speed` cells a second.
+fn pour_tip_outward(edit world: World, speed: F64, seconds: Int) {
+  places = world.moon.mass.cells.map(cell => world.moon.spin.to_sky(world.moon.place_of(cell)))
+  tip = places.max_by(at => at.length()) else panic("there's a moon")
+  world.obey(:press(tip / world.view_radius, :pour))
+  for step in 0..seconds * 60 {
+    to = tip + tip.normalize_or_zero() * (speed * F64(step) / 60.0)
+    world.obey(:move(to / world.view_radius))
+    hold_still(edit world, 1)
+  }
+
+  world.obey(:release)
+}
+
+fn is_at_rest(world: World) -> Bool {
+  Reading.of(world).mood is :resting and world.moon.rubble.flying.size < 100
+}
+
+fn expect_to_rest_and_stay_still(edit world: World) {
+  for _ in 0..5 * 60 {
+    if is_at_rest(world) { break }
+    hold_still(edit world, 60)
+  }
+
+  expect is_at_rest(world)
+  run(edit world, 24)
+  expect day_length(world.moon.spin.rate) == "endless"
+}
+
+test "a still peanut of boulders whose tip is poured outward comes to rest, and stays still" {
+  set_time_limit(20m)
+  var world = World(:peanut, u16(each(1, 2, 3)))
+  world.obey(:set_ground(:boulders))
+  hold_still(edit world, 12 * 60)
+  pour_tip_outward(edit world, 0.8, 25)
+  expect world.moon.mass.reach > 61.0
+  expect_to_rest_and_stay_still(edit world)
+}
+
+test "a worn peanut of gravel whose tip is poured outward comes to rest, and stays still" {
+  set_time_limit(20m)
+  var world = World(:peanut, 1)
+  world.obey(:set_spin(0.9))
+  run(edit world, 20)
+  hold_still(edit world, 20 * 60)
+  pour_tip_outward(edit world, 0.4, 60)
+  expect world.moon.mass.reach > 61.0
+  expect_to_rest_and_stay_still(edit world)
 }
