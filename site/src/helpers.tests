@@ -1,5 +1,6 @@
 import math
 import ./dice { Dice }
+import ./geometry { Vec2 }
 import ./grid
 import ./moon { Moon }
 import ./rubble { Rubble }
@@ -34,6 +35,11 @@ pub fn in_pieces(seed: u16, largest: F64) -> Moon {
   var dice = Dice(seed)
   balls =
     List.filled_by(1 + seed % 4, _ => (dice.in_disc() * 24.0, dice.between(0.5, 1.0) * largest))
+  of_balls(balls, seed)
+}
+
+// A still moon, from each ball's center and radius.
+pub fn of_balls(balls: [(Vec2, F64)], seed: u16) -> Moon {
   heap = Rubble.new(cell => {
     squared =
       balls.map(((center, radius)) => radius * radius - grid.offset(cell, center).length_squared())

@@ -1,4 +1,4 @@
-import ./helpers { grains_in, in_pieces, moved, run, turned_peanut }
+import ./helpers { grains_in, in_pieces, moved, of_balls, run, turned_peanut }
 
 test "a gently spinning moon comes to rest, and stays there" {
   var moon = Moon(:potato, 0.2)
@@ -67,6 +67,48 @@ test "without spin, a moon of any shape puts no grain in flight" (seed: u16) {
     moon.step()
     expect moon.rubble.flying.is_empty()
   }
+}
+
+// A still moon with a small piece this far from the large one's middle, in any direction and on any
+// ground.
+fn with_far_piece(seed: u16, distance: F64) -> Moon {
+  var dice = Dice(seed)
+  far = geometry.direction(dice.between(0.0, 6.28)) * distance
+  var moon = of_balls([(vec2(0, 0), 16.0), (far, dice.between(5.0, 8.0))], seed)
+  moon.set_ground(GroundKind.all[dice.below(3)])
+  moon
+}
+
+test "a still moon of any length puts no grain in flight, and gains no spin" (seed: u16, out: u8) {
+  set_time_limit(5m)
+
+  // No place on the grid is over 114 cells away.
+  var moon = with_far_piece(seed, 114.0 - F64(out % 90))
+  for _ in 0..30 {
+    moon.step()
+    expect moon.rubble.flying.is_empty() and moon.spin.rate == 0.0
+  }
+}
+
+test "a still moon of any length lets a cloud over its tip land, and comes to rest" {
+  set_time_limit(10m)
+  distance = each(55, 60, 65, 70, 75, 80, 90)
+  var moon = with_far_piece(u16(distance + each(0, 1)), F64(distance))
+  tip = moon.mass.cells.filter(cell => moon.place_of(cell).length() > moon.mass.reach - 5.0)
+  for k in 0..500 {
+    kick = Vec3.of(moon.dice.in_disc() * 2.0, 0.5)
+    moon.throw(tip[k % tip.size], kick)
+  }
+
+  expect moon.rubble.flying.size > 100
+  for _ in 0..5 * 60 {
+    run(edit moon, 1)
+    expect moon.lately_shed == 0.0
+    if moon.lately_slid < 10.0 and moon.rubble.flying.size < 100 { break }
+  }
+
+  expect moon.lately_slid < 10.0 and moon.rubble.flying.size < 100
+  expect moon.spin.rate.abs() < 0.005
 }
 
 test "a slow spin sheds nothing" (shape: Shape) {
