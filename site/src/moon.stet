@@ -268,11 +268,12 @@ fn Moon.try_slide(edit self, cell: Cell) -> ignorable Cell? {
   none
 }
 
-// Whether the grain that has just slid here is shed. It is if it has left the rim where spin beats
-// gravity, or has come to the edge of the gravity field.
+// Whether the grain that has just slid here is shed. It is if it has left the rim or come to the
+// edge of the gravity field, but only where spin beats gravity. Anywhere else it would fall back,
+// and loosen the ground for the next, without end.
 fn Moon.is_over_the_brink(self, cell: Cell) -> Bool {
   place = @place_of(cell)
-  place.length() > F64(gravity.extent - 2) or (@rubble.piles[cell] == 1 and @lift_at(place) > 0.0)
+  (@rubble.piles[cell] == 1 or place.length() > F64(gravity.extent - 2)) and @lift_at(place) > 0.0
 }
 
 // By how much spin beats gravity, at a place on the plane of the equator. It's measured against

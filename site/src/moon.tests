@@ -294,11 +294,13 @@ fn is_shed_from(rate: F64, distance: F64, pile: Int) -> Bool {
   moon.is_over_the_brink(cell)
 }
 
-test "a grain is shed if it slides off the rim where spin beats gravity, or 62 cells out" {
+test "a grain is shed if it slides off the rim or 62 cells out, where spin beats gravity" {
   // At this spin the two cancel about 42 cells out.
   expect is_shed_from(0.4, 44.0, 1)
   expect not is_shed_from(0.4, 40.0, 1) and not is_shed_from(0.4, 44.0, 2)
-  expect is_shed_from(0.0, 63.0, 2) and not is_shed_from(0.0, 61.0, 1)
+  expect is_shed_from(0.4, 63.0, 2) and not is_shed_from(0.4, 61.0, 2)
+  expect not is_shed_from(0.0, 63.0, 2) and not is_shed_from(0.0, 61.0, 1)
+  expect not is_shed_from(0.1, 70.0, 1)
 }
 
 test "of 34,000 grains that land at once, 30,000 roll on and the rest wait where they fell" {
