@@ -1,7 +1,7 @@
 import bytes
 import test_tabs { BrowserTab, css, open_blank_tab, open_tab, role, wait }
-import ./geometry { vec2, vec3 }
-import ./helpers { moved }
+import ./geometry { Vec2, vec2, vec3 }
+import ./helpers { moved, of_balls }
 import ./impact { Flash }
 import ./page_helpers { choose_moon, chosen_ground, counts, open_undrawn }
 import ./shapes { Shape }
@@ -463,4 +463,30 @@ test "a kept moon brings its ground back to the toolbar, and New moon then keeps
 
   for _ in 0..2 { tab.click("Undo") }
   expect chosen_ground(tab) == "Sand"
+}
+
+// The place is in pixels from the middle of the window.
+fn brightness(tab: BrowserTab, at: Vec2) -> Int {
+  pixel = tab.color_at(css("canvas"), 390.0 + at.x, 180.0 + at.y)
+  pixel.r + pixel.g + pixel.b
+}
+
+test "a long moon is drawn to its very tip and no farther, even over 80 cells out" {
+  set_time_limit(10m)
+  tab = open_undrawn()
+  for key in ["p", "s"] { tab.press(key) }
+  show_shelf(tab)
+  long = altered(present(tab), (edit saved) => {
+    saved.moon = of_balls([(vec2(56, -56), 8.0), (vec2(-56, 56), 8.0)], 1).saved()
+    saved.view_radius = 120.0
+  })
+
+  choose_file(tab, "long", long)
+  tab.set_gpu_drawing(true)
+  wait(140ms)
+  tab.set_gpu_drawing(false)
+
+  // A cell is a pixel and a half, and the pieces end 87 cells out.
+  expect brightness(tab, vec2(59, -59) * 1.5) > 150
+  expect brightness(tab, vec2(68, -68) * 1.5) < 100
 }

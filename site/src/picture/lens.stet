@@ -28,6 +28,6 @@ pub fn Lens.on_grid(self, in_sky: Vec2) -> Vec2 { @to_moon(in_sky) + @center }
 // Where to sample a texture that has a pixel for each cell. A far place is first brought in to the
 // map's empty margin, or it would wrap around and find a second moon.
 pub fn Lens.map_uv(self, in_sky: Vec2) -> Vec2 {
-  near = in_sky / max(in_sky.length() / F32(grid.width / 2), 1)
+  near = in_sky / max(@to_moon(in_sky).max_abs_component() / F32(grid.width / 2), 1)
   (@on_grid(near) + 0.5) / F32(grid.width)
 }
