@@ -1,7 +1,7 @@
 import test_tabs { BoundingBox, BrowserTab, TestColor, css, open_blank_tab, open_tab, wait }
 import ./geometry { vec2 }
 import ./hand { Tool }
-import ./page_helpers { choose_moon, chosen_ground, counts, day, grains, open_undrawn }
+import ./page_helpers { choose_moon, chosen_ground, counts, day, grains, open_for, open_undrawn }
 import ./shapes
 
 with test_tabs
@@ -718,4 +718,21 @@ test "on any phone each ground can be read and tapped, and the panels leave a pe
       }
     }
   }
+}
+
+test "on an upright phone with Slopes on, the opening potato never passes under the readout" {
+  set_time_limit(10m)
+  tab = open_for(:finger)
+  tab.tap("Slopes")
+  var world = World(:potato, 1)
+  for _ in 0..30 {
+    for _ in 0..12 { world.step() }
+    body = world.moon
+    top = body.mass.cells.map(cell => body.spin.to_sky(body.place_of(cell)).y).min() else 0.0
+    panel = tab.bounding_box(css(".readout"))
+    expect panel.y + panel.height < 390.0 + (top - 1.0) * 195.0 / world.view_radius
+    wait(200ms)
+  }
+
+  expect tab.count(css(".census dd, .day dd, .season, .key")) == 7
 }
