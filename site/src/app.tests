@@ -1,7 +1,9 @@
 import test_tabs { BoundingBox, BrowserTab, TestColor, css, open_blank_tab, open_tab, wait }
 import ./geometry { vec2 }
 import ./hand { Tool }
-import ./page_helpers { choose_moon, chosen_ground, counts, day, grains, open_for, open_undrawn }
+import ./page_helpers {
+  Pointer, choose_moon, chosen_ground, counts, day, grains, open_for, open_undrawn,
+}
 import ./shapes
 
 with test_tabs
@@ -735,4 +737,53 @@ test "on an upright phone with Slopes on, the opening potato never passes under 
   }
 
   expect tab.count(css(".census dd, .day dd, .season, .key")) == 7
+}
+
+fn are_apart(one: BoundingBox, other: BoundingBox) -> Bool {
+  min(one.x + one.width, other.x + other.width) <= max(one.x, other.x)
+    or min(one.y + one.height, other.y + other.height) <= max(one.y, other.y)
+}
+
+fn expect_clear_and_readable(tab: BrowserTab) {
+  for (width, height) in [(390, 780), (375, 812), (360, 780), (430, 932), (780, 360), (667, 375)] {
+    tab.resize(width, height)
+    window = BoundingBox { x: 0.0, y: 0.0, width: F64(width), height: F64(height) }
+
+    // A fresh moon stays within the view's 56 cells, and the longest peanut starts at 52.8.
+    cell = F64(min(width, height)) / 112.0
+    panel = tab.bounding_box(css(".readout"))
+    expect is_inside(panel, window) and distance_from_middle(panel, width, height) > 55.9 * cell
+    for other in tab.bounding_boxes(css(".toolbar, .hint")) {
+      expect distance_from_middle(other, width, height) > 54.0 * cell
+    }
+
+    expect width > height or are_apart(tab.bounding_box(css(".title")), panel)
+    expect not tab.overflows_horizontally(css(".readout"))
+    words = tab.bounding_boxes(css(".readout :is(p, dt, dd, .ramp span)"))
+    for later, box in words {
+      expect is_inside(box, panel) and box.height >= 14.0
+      expect words[..later].all(earlier => are_apart(earlier, box))
+    }
+  }
+}
+
+test "whatever the readout shows on a phone, it can be read, and leaves any fresh moon clear" {
+  set_time_limit(10m)
+  tab = open_for(each(Pointer.all))
+  expect_clear_and_readable(tab)
+  tab.press("s")
+  expect_clear_and_readable(tab)
+  wait(3s)
+  expect tab.count(css(".season, .key, .shedding")) == 3
+  for key in ["1", "2", "3", "s", "s"] {
+    tab.press(key)
+    expect_clear_and_readable(tab)
+  }
+
+  // This is the longest day, beside the longest mood.
+  tab.press("p")
+  tab.type("Spin", "0.01")
+  wait(140ms)
+  expect day(tab) == "174 h 32 min" and tab.count(css(".shedding")) == 1
+  expect_clear_and_readable(tab)
 }
