@@ -38,8 +38,24 @@ dt { color: var(--tone, var(--muted-foreground)); font-size: inherit; }
   background: linear-gradient(to right, #1b3a8c, #17948f, #e3b53a, #e5392d) top / 100% 6px no-repeat;
 }
 
+/* On an upright phone, it has to stay above the circle that the moon turns in, even at its tallest. */
 @media (max-width: 640px) and (aspect-ratio < 5/3) {
-  .readout { top: 3.2rem; right: 0.5rem; left: 0.5rem; width: auto; }
+  .readout {
+    inset: 2.6rem 0.5rem auto;
+    display: grid;
+    grid-template-columns: 1fr auto;
+    align-items: baseline;
+    gap: 0.2rem 0.5rem;
+    width: auto;
+    padding: 0.4rem 0.5rem;
+    border-radius: 0.6rem;
+    line-height: 1.2;
+  }
+
+  .day { gap: 0.5rem; }
+  .day dd { font-size: 1rem; }
+  .shares, .census, .season, .key { grid-column: 1 / -1; margin: 0; }
+  .ramp { padding-bottom: 0.1rem; }
   .census { display: flex; justify-content: space-between; }
   .census > div { display: block; }
   .total { margin: 0; padding: 0; border: 0; }
