@@ -1,5 +1,5 @@
-import test_tabs { BrowserTab, css, open_blank_tab, wait }
-import ./geometry { Vec2 }
+import test_tabs { BrowserTab, css, open_blank_tab, role, wait }
+import ./geometry { Vec2, vec2 }
 
 pub fn grains(tab: BrowserTab, kind: Str) -> Int {
   tab.texts(css(".{kind} dd"))[0].replace(",", "").to_int() else panic("a count isn't a number")
@@ -40,20 +40,29 @@ pub fn open_for(pointer: Pointer) -> BrowserTab {
   tab
 }
 
+// A step has to name an element that isn't behind a dialog, and a place in that element.
+fn aim(tab: BrowserTab, at: Vec2) -> (Text, F64, F64) {
+  target = if tab.count(role(:dialog)) > 0 { role(:dialog) } else { css("html") }
+  box = tab.bounding_box(target)
+  (target, at.x - box.x, at.y - box.y)
+}
+
 pub fn Pointer.press(self, tab: BrowserTab, at: Vec2) {
+  (target, x, y) = aim(tab, at)
   match self {
     :mouse => {
-      @move(tab, at)
+      tab.point_at(target, x, y)
       tab.pointer_down()
     }
-    :finger => tab.finger_down(css("html"), at.x, at.y)
+    :finger => tab.finger_down(target, x, y)
   }
 }
 
 pub fn Pointer.move(self, tab: BrowserTab, to: Vec2) {
+  (target, x, y) = aim(tab, to)
   match self {
-    :mouse => tab.point_at(css("html"), to.x, to.y)
-    :finger => tab.finger_move(css("html"), to.x, to.y)
+    :mouse => tab.point_at(target, x, y)
+    :finger => tab.finger_move(target, x, y)
   }
 }
 
@@ -79,4 +88,14 @@ pub fn counts(tab: BrowserTab) -> (Int, Int, Int) {
 pub fn chosen_ground(tab: BrowserTab) -> Text {
   wait(140ms)
   tab.texts(css(".ground [aria-pressed=true]")).join(" and ")
+}
+
+pub fn Pointer.click(self, tab: BrowserTab, at: Vec2) {
+  @press(tab, at)
+  @lift(tab)
+}
+
+pub fn middle_of(tab: BrowserTab, target: Str) -> Vec2 {
+  box = tab.bounding_box(target)
+  vec2(box.x + box.width / 2.0, box.y + box.height / 2.0)
 }

@@ -3,7 +3,9 @@ import test_tabs { BrowserTab, css, open_blank_tab, open_tab, role, wait }
 import ./geometry { Vec2, vec2, vec3 }
 import ./helpers { moved, of_balls }
 import ./impact { Flash }
-import ./page_helpers { choose_moon, chosen_ground, counts, open_undrawn }
+import ./page_helpers {
+  Pointer, choose_moon, chosen_ground, counts, middle_of, open_for, open_undrawn,
+}
 import ./shapes { Shape }
 import ./spin { Spin }
 import ./swarm { Grain }
@@ -489,4 +491,42 @@ test "a long moon is drawn to its very tip and no farther, even over 80 cells ou
   // A cell is a pixel and a half, and the pieces end 87 cells out.
   expect brightness(tab, vec2(59, -59) * 1.5) > 150
   expect brightness(tab, vec2(68, -68) * 1.5) < 100
+}
+
+fn place_of_open(tab: BrowserTab, row: Int) -> Vec2 {
+  middle_of(tab, css(".shelf li:nth-child({row}) button", text: "Open"))
+}
+
+test "a double click on Open only opens the moon, and a second later each click strikes it" {
+  set_time_limit(20m)
+  pointer = each(Pointer.all)
+  tab = open_for(pointer)
+  for key in ["p", "3"] { tab.press(key) }
+  show_shelf(tab)
+  for _ in 0..4 { keep(tab, "") }
+  kept_file = present(tab)
+  nudge(tab, "left")
+  earlier_file = present(tab)
+  for row in 1..=4 {
+    at = place_of_open(tab, row)
+    for _ in 0..2 {
+      pointer.click(tab, at)
+      wait(200ms)
+    }
+
+    expect tab.is_visible("Play") and tab.count(role(:dialog)) == 0
+    show_shelf(tab)
+    download_present(tab)
+    nudge(tab, "ctrl+z")
+    download_present(tab)
+  }
+
+  expect last_files(tab, 8).chunks(2).all(pair => pair == [kept_file, earlier_file])
+  pointer.click(tab, place_of_open(tab, 4))
+  wait(1s)
+  for strikes in 1..=2 {
+    pointer.click(tab, middle_of(tab, css("main > canvas")))
+    wait(60ms)
+    expect counts(tab).1 > strikes * 2500
+  }
 }
