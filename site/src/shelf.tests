@@ -530,3 +530,75 @@ test "a double click on Open only opens the moon, and a second later each click 
     expect counts(tab).1 > strikes * 2500
   }
 }
+
+// The moon, and all that the toolbar shows.
+fn moon_and_toolbar(tab: BrowserTab) -> List<Text> {
+  wait(1s)
+  tab.texts(css(".readout dd, .toolbar [aria-pressed=true], .key, dialog, [role=menu]"))
+    + ["{tab.is_visible("Play")}"]
+}
+
+// A hand seldom comes down on the very same spot.
+fn double_click(tab: BrowserTab, pointer: Pointer, at: Vec2, gap: Duration) {
+  pointer.click(tab, at)
+  wait(gap)
+  pointer.click(tab, at + if pointer is :finger { vec2(12, 5) } else { vec2(2, 1) })
+}
+
+test "no double click that closes a dialog or a menu goes on to press the scene" {
+  set_time_limit(20m)
+  pointer = each(Pointer.all)
+  tab = open_for(pointer)
+  for key in ["p", "3"] { tab.press(key) }
+  show_shelf(tab)
+  keep(tab, "Kept")
+  tab.press("escape")
+  for (opener, closer) in [
+    ("Shelf", some("Open Kept")),
+    ("Shelf", some("Close")),
+    ("Shelf", none),
+    ("About", some("Close")),
+    ("New moon", some("Ball")),
+  ] {
+    for gap in [100ms, 480ms, 500ms] {
+      tab.click(opener)
+      wait(1s)
+      if closer is some(button) { tab.focus(button) }
+      at = closer.map(button => middle_of(tab, button)) else vec2(100, 400)
+      double_click(tab, pointer, at, gap)
+      wait(1s)
+      if gap < 500ms {
+        expect tab.is_visible("Play") and counts(tab).1 == 0
+      } else if opener == "Shelf" {
+        // Half a second makes it a press of its own.
+        expect tab.is_visible("Pause")
+      }
+
+      if tab.is_visible("Pause") {
+        for key in ["p", "ctrl+z"] { tab.press(key) }
+      }
+    }
+  }
+}
+
+test "a double click on an Open that's over the toolbar uses no control there" {
+  set_time_limit(20m)
+  pointer = each(Pointer.all)
+  tab = open_for(pointer)
+  tab.resize(390, 780)
+  tab.press("p")
+  show_shelf(tab)
+  for _ in 0..7 { keep(tab, "") }
+  tab.press("escape")
+  before = moon_and_toolbar(tab)
+  for control in ["Strike", css(".spin input"), "New moon"] {
+    height = middle_of(tab, control).y
+    show_shelf(tab)
+    tab.scroll_by(css(".shelf"), 0.0, place_of_open(tab, 6).y - height)
+    wait(1s)
+    at = place_of_open(tab, 6)
+    expect (at.y - height).abs() < 2.0
+    double_click(tab, pointer, at, 200ms)
+    expect moon_and_toolbar(tab) == before
+  }
+}
