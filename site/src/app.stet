@@ -16,6 +16,7 @@ import ./reading { Reading }
 import ./readout { Readout }
 import ./rubble { Rubble }
 import ./shelf { Shelf }
+import ./shield { Shield }
 import ./world { World }
 
 // Whatever the page does, a grain leaves its pile only by the slide rule, a scoop or a strike.
@@ -122,6 +123,7 @@ view Page() {
         can_undo={@can_undo}
       />
     }
+    <Shield/>
     if controls.is_shelf_open { <Shelf/> }
     if @has_gpu == false {
       <p class="no-gpu">"This page needs a browser with WebGPU."</p>

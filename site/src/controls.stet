@@ -9,6 +9,7 @@ import ./ground { GroundKind }
 import ./hand { Tool }
 import ./history { Request }
 import ./shapes { Shape }
+import ./shield
 import ./spin
 import ./world { Order, World }
 
@@ -257,7 +258,7 @@ pub view Toolbar(
     <menus.Menu class="ghost">
       view label() { <Icon name={icons.sparkles}/> "New moon" }
       for shape in Shape.all {
-        <menus.MenuItem on.click={start_over(shape)}>{shape.label}</menus.MenuItem>
+        <menus.MenuItem on.pointerdown={shield.raise(event)} on.click={start_over(shape)}>{shape.label}</menus.MenuItem>
       }
     </menus.Menu>
     <div class="icons">

@@ -10,6 +10,7 @@ import ./moon { Moon }
 import ./moon_file { Refusal }
 import ./portrait
 import ./reading { day_length }
+import ./shield
 import ./world { World }
 
 // What the shelf shows of a kept moon.
@@ -137,7 +138,12 @@ pub view Shelf() {
     if controls.is_shelf_open { controls.open_moon(opened) }
   }
 
-  <dialog.Dialog class="shelf" aria-label="The shelf" on.close={controls.close_shelf()}>
+  <dialog.Dialog
+    class="shelf"
+    aria-label="The shelf"
+    on.pointerdown={shield.raise(event)}
+    on.close={controls.close_shelf()}
+  >
     <header>
       <h2 tabindex="-1" autofocus={not controls.was_opened_by_key}>"The shelf"</h2>
       <uploads.FileButton

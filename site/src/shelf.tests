@@ -545,7 +545,7 @@ fn double_click(tab: BrowserTab, pointer: Pointer, at: Vec2, gap: Duration) {
   pointer.click(tab, at + if pointer is :finger { vec2(12, 5) } else { vec2(2, 1) })
 }
 
-test "no double click that closes a dialog or a menu goes on to press the scene" {
+test "no double click that closes a dialog or picks from a menu goes on to press the scene" {
   set_time_limit(20m)
   pointer = each(Pointer.all)
   tab = open_for(pointer)
@@ -568,10 +568,15 @@ test "no double click that closes a dialog or a menu goes on to press the scene"
       double_click(tab, pointer, at, gap)
       wait(1s)
       if gap < 500ms {
-        expect tab.is_visible("Play") and counts(tab).1 == 0
-      } else if opener == "Shelf" {
-        // Half a second makes it a press of its own.
-        expect tab.is_visible("Pause")
+        expect tab.is_visible("Play") and counts(tab).1 == 0 and not tab.is_visible("Ball")
+        continue
+      }
+
+      // Half a second makes it a press of its own. On a phone, About's Close is over New moon.
+      if opener == "Shelf" { expect tab.is_visible("Pause") }
+      if opener == "About" and pointer is :finger {
+        expect tab.is_visible("Ball")
+        tab.press("escape")
       }
 
       if tab.is_visible("Pause") {
