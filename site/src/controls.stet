@@ -258,7 +258,9 @@ pub view Toolbar(
     <menus.Menu class="ghost">
       view label() { <Icon name={icons.sparkles}/> "New moon" }
       for shape in Shape.all {
-        <menus.MenuItem on.pointerdown={shield.raise(event)} on.click={start_over(shape)}>{shape.label}</menus.MenuItem>
+        <menus.MenuItem on.pointerdown={shield.raise(event)} on.click={start_over(shape)}>
+          {shape.label}
+        </menus.MenuItem>
       }
     </menus.Menu>
     <div class="icons">

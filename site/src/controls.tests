@@ -1,5 +1,6 @@
 import test_tabs { BrowserTab, css, wait }
 import ./dice { Dice }
+import ./moon_file
 import ./page_helpers { Pointer, choose_moon, day, open_for }
 import ./reading { day_length }
 
@@ -98,4 +99,41 @@ test "a thumb that's held while the moon slows is one step of Undo, and then fol
   tab.press("p")
   tab.click("Undo")
   expect spin_shown(tab) == ("0.52", "3 h 21 min")
+}
+
+fn hint_shown(tab: BrowserTab) -> Text { tab.texts(css(".hint"))[0] }
+
+// Presses Pour on the middle of a slow ball, and moves 50 cells to the right.
+fn pouring_into_orbit() -> BrowserTab {
+  tab = open_for(:mouse)
+  for key in ["p", "2", "k"] { tab.press(key) }
+  tab.add_file("ball", "application/octet-stream", moon_file.write(World(:ball, 1)))
+  tab.type(css("input[type=file]"), "ball")
+  wait(200ms)
+  tab.type("Spin", "0.2")
+  Pointer.mouse.press(tab, middle)
+  Pointer.mouse.move(tab, in_orbit)
+  tab
+}
+
+const middle = vec2(640, 360)
+const in_orbit = vec2(640.0 + 50.0 * 360.0 / 56.0, 360)
+
+test "in 40 seconds of pouring into a full sky, the hint never changes twice within a second" {
+  set_time_limit(20m)
+  tab = pouring_into_orbit()
+  var last = hint_shown(tab), changed_at = 0s
+  for tick in 1..=400 {
+    wait(100ms)
+    (shown, time) = (hint_shown(tab), 100ms * tick)
+    if time == 9s { expect shown.starts_with("The sky is full.") }
+    if shown != last {
+      expect time - changed_at >= 1s
+      (last, changed_at) = (shown, time)
+    }
+  }
+
+  Pointer.mouse.lift(tab)
+  wait(100ms)
+  expect not hint_shown(tab).starts_with("The sky is full.")
 }
