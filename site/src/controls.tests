@@ -137,3 +137,27 @@ test "in 40 seconds of pouring into a full sky, the hint never changes twice wit
   wait(100ms)
   expect not hint_shown(tab).starts_with("The sky is full.")
 }
+
+test "whatever is done during a pour, each wording lasts a second, and a long wait is told of" {
+  set_time_limit(20m)
+  tab = pouring_into_orbit()
+  wait(7s)
+  var dice = Dice(u16(each(0..2))), last = hint_shown(tab), shown_for = 7s
+  for turn in 1..=24 {
+    // The sky is full by now, so the pour waits in orbit, and goes on over the moon.
+    is_long_wait = turn % 8 == 0
+    Pointer.mouse.move(tab, if is_long_wait or dice.roll() < 0.5 { in_orbit } else { middle })
+    if dice.roll() < 0.3 { tab.press("{1 + dice.below(3)}") }
+    for _ in 0..(if is_long_wait { 11 } else { 1 + dice.below(3) }) {
+      wait(100ms)
+      shown_for += 100ms
+      shown = hint_shown(tab)
+      if shown != last {
+        expect shown_for >= 1s
+        (last, shown_for) = (shown, 0s)
+      }
+    }
+
+    if is_long_wait { expect last.starts_with("The sky is full.") }
+  }
+}
