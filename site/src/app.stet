@@ -74,6 +74,7 @@ task play {
     was_asked = not requests.is_empty()
     for (request, asked_at) in take requests { history.obey(request, asked_at) }
     controls.show_to_shelf(history.world)
+    controls.show_to_hint(history.world)
     @ground_kind = history.world.moon.ground.kind
     if @has_gpu != true {
       scene = Scene()
@@ -115,13 +116,7 @@ view Page() {
     if @latest is some(latest) and @ground_kind is some(ground_kind) {
       <Cross/>
       <Readout reading={latest} shows_slopes={controls.shows_slopes}/>
-      <Toolbar
-        rate={latest.rate}
-        ground_kind={ground_kind}
-        can_pour={latest.census.escaped > 0}
-        waits_to_pour={latest.waits_to_pour}
-        can_undo={@can_undo}
-      />
+      <Toolbar rate={latest.rate} ground_kind={ground_kind} can_undo={@can_undo}/>
     }
     <Shield/>
     if controls.is_shelf_open { <Shelf/> }

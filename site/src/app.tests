@@ -220,7 +220,7 @@ test "the hint says that the sky is full only while pouring into orbit waits" {
     and tab.has_text(css(".hint"), "Hold on the moon to pour")
 
   point(tab, 0, -252)
-  wait(200ms)
+  wait(1s)
   expect tab.has_text(css(".hint"), "The sky is full.")
   tab.pointer_up()
   wait(200ms)

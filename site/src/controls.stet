@@ -7,6 +7,7 @@ import ./about { About }
 import ./geometry { Vec2, vec2 }
 import ./ground { GroundKind }
 import ./hand { Tool }
+import ./hint { Hint, Pour }
 import ./history { Request }
 import ./shapes { Shape }
 import ./shield
@@ -29,6 +30,11 @@ const cross_step = 0.1
 // Where a pointer holds the slider's thumb, and since when. Otherwise the thumb follows the moon.
 data HeldThumb { rate: F64, since: MonotonicTime }
 var held_thumb: HeldThumb? = none
+
+// The hint, and what the latest frame told it of the world.
+var shown_hint = Hint()
+var has_gravel = true
+var pour = Pour.not_pouring
 
 // While the shelf is open, the moon stands still. `present` is a copy of it, from the next frame
 // on.
@@ -148,7 +154,7 @@ var listener = shortcuts.Listener()
 pub fn hear_key(event: KeyEvent) {
   key = @listener.press(event, keys) else return
   match key {
-    :choose(chosen) => @tool = chosen
+    :choose(chosen) => choose_tool(chosen)
     :use_tool => if not event.repeat { use_tool_at_cross() }
     :aim(way) => move_cross(way)
     :clockwise => give(:nudge_spin(0.02))
@@ -163,12 +169,18 @@ pub fn hear_key(event: KeyEvent) {
 
 fn start_over(shape: Shape) { give(:start_over(shape, u16(Random.below(1000)))) }
 
-table hint(chosen: Tool, can_pour: Bool, waits_to_pour: Bool) -> Str {
-  _       | _     | true => "The sky is full. Pouring will go on when there's room."
-  :scoop  | _     | _    => "Hold on the moon to scoop it, then drop the gravel or fling it."
-  :pour   | true  | _    => "Hold on the moon to pour escaped gravel, or drag away to put it in orbit."
-  :pour   | false | _    => "There's no escaped gravel left to pour. Fling some away, or spin it off."
-  :strike | _     | _    => "Tap the moon to blast a crater and shake its slopes loose."
+pub fn show_to_hint(world: World) {
+  (@has_gravel, @pour) = (world.moon.rubble.escaped > 0, Pour.of(world))
+  update_hint()
+}
+
+fn choose_tool(chosen: Tool) {
+  @tool = chosen
+  update_hint()
+}
+
+fn update_hint() {
+  @shown_hint.update(@tool, @has_gravel, @pour, Clock.monotonic())
 }
 
 pub view Cross() {
@@ -180,7 +192,7 @@ pub view Cross() {
 }
 
 view ToolButton(choice: Tool, children: view()) {
-  <button aria-pressed={@tool == choice} on.click={@tool = choice}>children()</button>
+  <button aria-pressed={@tool == choice} on.click={choose_tool(choice)}>children()</button>
 }
 
 view GroundChoice(chosen: GroundKind) {
@@ -234,16 +246,10 @@ view SpinSlider(rate: F64) {
   </label>
 }
 
-pub view Toolbar(
-  rate: F64,
-  ground_kind: GroundKind,
-  can_pour: Bool,
-  waits_to_pour: Bool,
-  can_undo: Bool,
-) {
+pub view Toolbar(rate: F64, ground_kind: GroundKind, can_undo: Bool) {
   <div class="toolbar">
     <p class="hint">
-      {hint(@tool, can_pour, waits_to_pour)}<br/>"Drag around it to change its spin."
+      {@shown_hint.wording.words}<br/>"Drag around it to change its spin."
     </p>
     <div class="segmented tools" role="group" aria-label="Tool">
       <ToolButton choice={:scoop}><Icon name={icons.shovel}/>"Scoop"</ToolButton>

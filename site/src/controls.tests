@@ -148,9 +148,11 @@ test "whatever is done during a pour, each wording lasts a second, and a long wa
     is_long_wait = turn % 8 == 0
     Pointer.mouse.move(tab, if is_long_wait or dice.roll() < 0.5 { in_orbit } else { middle })
     if dice.roll() < 0.3 { tab.press("{1 + dice.below(3)}") }
-    for _ in 0..(if is_long_wait { 11 } else { 1 + dice.below(3) }) {
-      wait(100ms)
-      shown_for += 100ms
+    for tick in 0..=(if is_long_wait { 11 } else { 1 + dice.below(3) }) {
+      // A key can change the hint at once.
+      gap = if tick == 0 { 0s } else { 100ms }
+      wait(gap)
+      shown_for += gap
       shown = hint_shown(tab)
       if shown != last {
         expect shown_for >= 1s

@@ -12,7 +12,7 @@ pub table Mood | words: Str {
   gone         | "No moon left"
 }
 
-pub data Reading { census: Census, rate: F64, mood: Mood, season: Season?, waits_to_pour: Bool }
+pub data Reading { census: Census, rate: F64, mood: Mood, season: Season? }
 
 pub fn Reading.of(world: World) -> Reading {
   body = world.moon
@@ -21,7 +21,6 @@ pub fn Reading.of(world: World) -> Reading {
     rate: body.spin.rate,
     mood: mood_of(body),
     season: world.season(),
-    waits_to_pour: world.hand is some(held) and held.waits_for_room(body),
   }
 }
 
