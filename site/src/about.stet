@@ -4,7 +4,11 @@ import ./shield
 
 // `children` is the list of keys.
 pub view About(children: view(), on.close) {
-  <dialog.Dialog aria-label="About this moon" on.pointerdown={shield.raise(event)} on.close={on.close()}>
+  <dialog.Dialog
+    aria-label="About this moon"
+    on.pointerdown={shield.raise(event)}
+    on.close={on.close()}
+  >
     <div class="stack">
       // Otherwise Close gets the focus, and a short window opens at the end of the keys.
       <h2 tabindex="-1" autofocus>"Which way is down?"</h2>
