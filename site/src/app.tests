@@ -787,3 +787,50 @@ test "whatever the readout shows on a phone, it can be read, and leaves any fres
   expect day(tab) == "174 h 32 min" and tab.count(css(".shedding")) == 1
   expect_clear_and_readable(tab)
 }
+
+test "a page that's left alone tells of each season in turn" {
+  set_time_limit(20m)
+  tab = open_for(:mouse)
+  var elapsed = 0s
+  for (time, words) in [
+    (10s, "Sunlight is speeding it up."),
+    (35s, "Sunlight is slowing it down."),
+    (60s, "It's crossing its own trail."),
+    (80s, "Sunlight is speeding it up."),
+  ] {
+    wait(time - replace(edit elapsed, time))
+    expect tab.texts(css(".season")) == [words]
+  }
+}
+
+test "the left button strikes the moon and ends a pause, and the right button does neither" {
+  set_time_limit(10m)
+  tab = open_for(:mouse)
+  tab.click("Pause")
+  tab.click("Strike")
+  tab.right_click(css("canvas"))
+  expect counts(tab).1 == 0 and tab.is_visible("Play")
+  tab.click(css("canvas"))
+  expect counts(tab).1 > 2500 and tab.is_visible("Pause")
+}
+
+test "a moon that's spun to nothing says so and takes no spin, until a new one is poured" {
+  set_time_limit(20m)
+  tab = open_for(:mouse)
+  for _ in 0..90 {
+    tab.type("Spin", "0.9")
+    wait(1s)
+    if tab.is_visible("No moon left") { break }
+  }
+
+  expect tab.texts(css(".mood")) == ["No moon left"]
+  expect grains(tab, "on-moon") < 500 and grains(tab, "total") == 300_000
+  tab.type("Spin", "0.5")
+  wait(500ms)
+  expect (tab.value("Spin"), day(tab)) == ("0", "endless")
+
+  tab.click("Pour")
+  tab.press("x")
+  wait(10s)
+  expect grains(tab, "on-moon") > 20_000 and not tab.is_visible("No moon left")
+}

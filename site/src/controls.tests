@@ -1,7 +1,7 @@
 import test_tabs { BrowserTab, css, wait }
 import ./dice { Dice }
 import ./moon_file
-import ./page_helpers { Pointer, choose_moon, day, open_for }
+import ./page_helpers { Pointer, choose_moon, chosen_ground, day, open_for }
 import ./reading { day_length }
 
 with test_tabs
@@ -22,7 +22,7 @@ fn paused_ball(pointer: Pointer) -> BrowserTab {
   tab = open_for(pointer)
   tab.press("p")
   choose_moon(tab, "Ball")
-  wait(1s)
+  wait(2s)
   tab
 }
 
@@ -162,4 +162,55 @@ test "whatever is done during a pour, each wording lasts a second, and a long wa
 
     if is_long_wait { expect last.starts_with("The sky is full.") }
   }
+}
+
+test "the arrow keys stop at the fastest spin, come straight back from it, and are undone as one" {
+  set_time_limit(10m)
+  tab = paused_ball(:mouse)
+  for _ in 0..25 { tab.press("right") }
+  expect spin_shown(tab) == ("0.9", "1 h 56 min")
+  tab.press("left")
+  expect spin_shown(tab) == ("0.88", "1 h 59 min")
+  tab.click("Undo")
+  expect spin_shown(tab) == ("0.52", "3 h 21 min")
+}
+
+test "a thumb that's held as the shelf opens is one step of Undo, and then follows the moon" {
+  set_time_limit(10m)
+  tab = paused_ball(:mouse)
+  Pointer.mouse.press(tab, place_on_slider(tab, 0.0))
+  expect spin_shown(tab) == ("0", "endless")
+  tab.press("k")
+  Pointer.mouse.lift(tab)
+  tab.click("Close")
+  wait(1s)
+  tab.click("Undo")
+  expect spin_shown(tab) == ("0.52", "3 h 21 min")
+}
+
+test "outside a pour, the hint follows each tool at once, even during a pause" {
+  set_time_limit(10m)
+  tab = open_for(:mouse)
+  tab.press("p")
+  for (key, words) in [
+    ("3", "Tap the moon to blast a crater"),
+    ("2", "Hold on the moon to pour"),
+    ("1", "Hold on the moon to scoop it"),
+  ] {
+    tab.press(key)
+    expect hint_shown(tab).starts_with(words)
+    wait(200ms)
+    expect hint_shown(tab).starts_with(words)
+  }
+}
+
+test "Undo takes back a change of ground, and leaves the tool, Slopes and Pause as they are" {
+  set_time_limit(10m)
+  tab = paused_ball(:mouse)
+  for key in ["g", "s", "2"] { tab.press(key) }
+  expect chosen_ground(tab) == "Boulders"
+  tab.press("ctrl+z")
+  expect chosen_ground(tab) == "Gravel"
+  expect tab.is_checked("Slopes") and tab.attribute("Pour", "aria-pressed") == "true"
+  expect tab.is_visible("Play")
 }
