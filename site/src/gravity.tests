@@ -1,5 +1,6 @@
 import ./dice { Dice }
 import ./hand { Tool }
+import ./helpers { hold_spin, wear_down }
 import ./moon { Moon }
 import ./shapes { Shape }
 import ./world { World }
@@ -134,27 +135,14 @@ test "on the surface of a moon that's being played with, gravity is within its b
   expect error.mean_degrees < 4.5 and error.worst_degrees < 15.0
 }
 
-// A peanut that has been spun down to about this many grains, and then left to settle.
-fn worn_down(grains: Int) -> Moon {
-  var body = Moon(:peanut, 0.9)
-  while body.mass.grains > grains {
-    body.spin.set_rate(0.9)
-    body.step()
-  }
-
-  for _ in 0..300 {
-    body.spin.set_rate(0.2)
-    body.step()
-  }
-
-  body
-}
-
 // The blur is the same size on any moon, so it counts for more on a small one.
 test "on the surface of a small moon, gravity is weaker than it should be, but still points down" {
   set_time_limit(10m)
   (grains, percent) = each((50_000, 28.0), (10_000, 40.0))
-  error = surface_error(worn_down(grains), 1)
+  var body = Moon(:peanut, 0.9)
+  wear_down(edit body, grains)
+  hold_spin(edit body, 0.2, 5 * 60)
+  error = surface_error(body, 1)
   expect error.mean_percent < percent and error.worst_percent < percent + 6.0
   expect error.mean_degrees < 6.0 and error.worst_degrees < 12.0
 }

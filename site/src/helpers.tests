@@ -2,13 +2,53 @@ import math
 import ./dice { Dice }
 import ./geometry { Vec2 }
 import ./grid
+import ./history { History }
 import ./moon { Moon }
 import ./rubble { Rubble }
 import ./swarm { Grain, Swarm }
 import ./world { World }
 
-pub fn run(edit moon: Moon, seconds: Int) {
-  for _ in 0..seconds * 60 { moon.step() }
+// This lets one helper run a Moon, a World or a History.
+pub trait Stepping { take_step(edit self) }
+
+Moon is Stepping {
+  fn take_step(edit self) { @step() }
+}
+
+World is Stepping {
+  fn take_step(edit self) { @step() }
+}
+
+History is Stepping {
+  fn take_step(edit self) { @step() }
+}
+
+pub fn run<T: Stepping>(edit subject: T, seconds: F64) {
+  for _ in 0..(seconds * 60.0).round().to_int_clamped() { subject.take_step() }
+}
+
+pub trait Spinning: Stepping { set_spin(edit self, rate: F64) }
+
+Moon is Spinning {
+  fn set_spin(edit self, rate: F64) { @spin.set_rate(rate) }
+}
+
+// This is a person's order, so it keeps the seasons off too.
+World is Spinning {
+  fn set_spin(edit self, rate: F64) { @obey(:set_spin(rate)) }
+}
+
+// Slides and landings change the spin, so this sets it again before each step.
+pub fn hold_spin<T: Spinning>(edit subject: T, rate: F64, steps: Int) {
+  for _ in 0..steps {
+    subject.set_spin(rate)
+    subject.take_step()
+  }
+}
+
+// Holds the fastest spin until no more than this many grains are on the moon.
+pub fn wear_down(edit moon: Moon, grains: Int) {
+  while moon.mass.grains > grains { hold_spin(edit moon, 0.9, 1) }
 }
 
 // How many grains would have to move to turn one set of piles into the other.

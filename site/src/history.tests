@@ -1,6 +1,6 @@
 import ./geometry { vec2 }
 import ./ground { GroundKind }
-import ./helpers { grains_in, has_same_grains, is_same }
+import ./helpers { grains_in, has_same_grains, is_same, run }
 import ./shapes { Shape }
 
 fn after(ms: Int) -> MonotonicTime { MonotonicTime.distant_past() + Duration.from_ms(ms) }
@@ -8,10 +8,6 @@ fn after(ms: Int) -> MonotonicTime { MonotonicTime.distant_past() + Duration.fro
 // These tests never pause, so the clock keeps the moon's time.
 fn ask(edit history: History, take request: Request) {
   history.obey(request, after((history.world.time * 1000.0).round().to_int_clamped()))
-}
-
-fn run(edit history: History, seconds: F64) {
-  for _ in 0..(seconds * 60.0).round().to_int_clamped() { history.step() }
 }
 
 fn fresh(shape: Shape, rate: F64) -> History {

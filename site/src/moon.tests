@@ -1,4 +1,4 @@
-import ./helpers { grains_in, in_pieces, moved, of_balls, run, turned_peanut }
+import ./helpers { grains_in, hold_spin, in_pieces, moved, of_balls, run, turned_peanut, wear_down }
 
 test "a gently spinning moon comes to rest, and stays there" {
   var moon = Moon(:potato, 0.2)
@@ -31,13 +31,6 @@ test "a fast spin sheds a lot of gravel, and some of it escapes" {
   expect after.escaped > before.escaped
 }
 
-fn hold_spin(edit moon: Moon, rate: F64, steps: Int) {
-  for _ in 0..steps {
-    moon.spin.set_rate(rate)
-    moon.step()
-  }
-}
-
 test "40 seconds at the fastest spin never put over 32,000 grains in flight, or lose one" {
   set_time_limit(5m)
   var moon = Moon(each(Shape.all), 0.9)
@@ -53,7 +46,7 @@ test "40 seconds at the fastest spin never put over 32,000 grains in flight, or 
 test "a ball that's spun into a ring stops shedding when it stops spinning" {
   set_time_limit(5m)
   var moon = Moon(:ball, 0.9)
-  while moon.mass.grains > 50_000 { hold_spin(edit moon, 0.9, 1) }
+  wear_down(edit moon, 50_000)
   expect moon.pile_at(vec2(0, 0)) is none
 
   hold_spin(edit moon, 0.0, 6 * 60)
@@ -214,7 +207,7 @@ fn too_steep(moon: Moon) -> Int {
 test "every pile gets its turn, so a moon settles until no slope exceeds its grip" {
   set_time_limit(5m)
   var moon = Moon(each(Shape.all), 0.2)
-  (kind, seconds) = each((GroundKind.sand, 60), (:gravel, 15), (:boulders, 15))
+  (kind, seconds) = each((GroundKind.sand, 60.0), (:gravel, 15.0), (:boulders, 15.0))
   moon.set_ground(kind)
   expect too_steep(moon) > 0
   run(edit moon, seconds)
@@ -225,7 +218,7 @@ test "the landslides stop on a peanut that's worn down to a pebble" {
   set_time_limit(5m)
   var moon = Moon(:peanut, 0.9)
   moon.set_ground(each(GroundKind.all))
-  while moon.mass.grains > 700 { hold_spin(edit moon, 0.9, 1) }
+  wear_down(edit moon, 700)
   hold_spin(edit moon, 0.0, 60 * 60)
   expect not moon.mass.is_spent()
   expect moon.lately_slid < 1.0

@@ -6,7 +6,7 @@ import ./geometry { Vec2, vec2, vec3 }
 import ./gravity { Field }
 import ./ground { GroundKind, Patch }
 import ./hand { Tool }
-import ./helpers { is_same }
+import ./helpers { hold_spin, is_same, run }
 import ./impact { Flash }
 import ./mass { Mass }
 import ./moon { Moon }
@@ -15,10 +15,6 @@ import ./seasons { Year }
 import ./shapes { Shape }
 import ./spin { Spin }
 import ./swarm { Grain }
-
-fn run(edit world: World, seconds: Int) {
-  for _ in 0..seconds * 60 { world.step() }
-}
 
 fn brought_back(take kept: World) -> World {
   var world = World(:ball, 9)
@@ -202,11 +198,7 @@ test "a moon is within the limits as it's spun to nothing, and then as a year ra
   var world = World(:peanut, 1)
   world.obey(:set_ground(each(GroundKind.all)))
   while not world.moon.mass.is_spent() {
-    for _ in 0..127 {
-      world.obey(:set_spin(0.9))
-      world.step()
-    }
-
+    hold_spin(edit world, 0.9, 127)
     expect read(write(world)) succeeds
   }
 

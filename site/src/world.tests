@@ -1,15 +1,11 @@
 import ./geometry { vec2 }
-import ./helpers { grains_in, moved }
+import ./helpers { grains_in, hold_spin, moved, run }
 import ./reading { Reading, day_length }
 
 fn drag(edit world: World, path: [Vec2]) {
   world.obey(:press(path[0], :scoop))
   for place in path { world.obey(:move(place)) }
   world.obey(:release)
-}
-
-fn run(edit world: World, seconds: Int) {
-  for _ in 0..seconds * 60 { world.step() }
 }
 
 test "dragging clockwise speeds the spin, and dragging back slows it" {
@@ -161,11 +157,7 @@ test "a moon that's left alone sheds gravel, and gets it back within the year" {
 test "a moon can be spun to nothing, and then poured or rained back" {
   set_time_limit(10m)
   var world = World(each(Shape.peanut, :potato), 1)
-  while not world.moon.mass.is_spent() and world.time < 300.0 {
-    world.obey(:set_spin(0.9))
-    world.step()
-  }
-
+  while not world.moon.mass.is_spent() and world.time < 300.0 { hold_spin(edit world, 0.9, 1) }
   expect world.moon.mass.is_spent()
   var left_alone = copy world
   run(edit left_alone, 100)
@@ -227,14 +219,6 @@ test "a scoopful stays in flight however far it's carried, until it's let go" {
   expect (world.moon.rubble.flying.size, world.moon.rubble.escaped) == (0, escaped + 1300)
 }
 
-// Setting the spin again every ten seconds keeps the seasons off.
-fn run_still(edit world: World, seconds: Int) {
-  for second in 0..seconds {
-    if second % 10 == 0 { world.obey(:set_spin(0.0)) }
-    run(edit world, 1)
-  }
-}
-
 fn expect_rest(edit world: World, seconds: Int) {
   before = copy world.moon.rubble.piles
   for _ in 0..seconds * 60 {
@@ -250,18 +234,18 @@ fn pale_piles(world: World) -> Int {
 test "a resting clover holds on boulders, slides pale on sand, and then holds on gravel" {
   set_time_limit(5m)
   var world = World(:clover, 1)
-  run_still(edit world, 35)
+  hold_spin(edit world, 0.0, 35 * 60)
   var on_boulders = copy world
   on_boulders.obey(:set_ground(:boulders))
   expect_rest(edit on_boulders, 20)
 
   resting = copy world
   world.obey(:set_ground(:sand))
-  run_still(edit world, 5)
+  hold_spin(edit world, 0.0, 5 * 60)
   expect pale_piles(resting) == 0 and pale_piles(world) > 500
-  run_still(edit world, 15)
+  hold_spin(edit world, 0.0, 15 * 60)
   expect moved(resting.moon.rubble.piles, world.moon.rubble.piles) > 12_000
-  run_still(edit world, 40)
+  hold_spin(edit world, 0.0, 40 * 60)
   expect_rest(edit world, 1)
 
   world.obey(:set_ground(:gravel))
@@ -298,13 +282,6 @@ test "only a real change of ground puts the seasons off, and they never change i
   expect world.moon.ground.kind == :boulders
 }
 
-fn hold_still(edit world: World, steps: Int) {
-  for _ in 0..steps {
-    world.obey(:set_spin(0.0))
-    world.step()
-  }
-}
-
 // Presses Pour on the farthest pile, and moves straight outward at `speed` cells a second.
 fn pour_tip_outward(edit world: World, speed: F64, seconds: Int) {
   places = world.moon.mass.cells.map(cell => world.moon.spin.to_sky(world.moon.place_of(cell)))
@@ -313,7 +290,7 @@ fn pour_tip_outward(edit world: World, speed: F64, seconds: Int) {
   for step in 0..seconds * 60 {
     to = tip + tip.normalize_or_zero() * (speed * F64(step) / 60.0)
     world.obey(:move(to / world.view_radius))
-    hold_still(edit world, 1)
+    hold_spin(edit world, 0.0, 1)
   }
 
   world.obey(:release)
@@ -326,7 +303,7 @@ fn is_at_rest(world: World) -> Bool {
 fn expect_to_rest_and_stay_still(edit world: World) {
   for _ in 0..5 * 60 {
     if is_at_rest(world) { break }
-    hold_still(edit world, 60)
+    hold_spin(edit world, 0.0, 60)
   }
 
   expect is_at_rest(world)
@@ -338,7 +315,7 @@ test "a still peanut of boulders whose tip is poured outward comes to rest, and 
   set_time_limit(20m)
   var world = World(:peanut, u16(each(1, 2, 3)))
   world.obey(:set_ground(:boulders))
-  hold_still(edit world, 12 * 60)
+  hold_spin(edit world, 0.0, 12 * 60)
   pour_tip_outward(edit world, 0.8, 25)
   expect world.moon.mass.reach > 61.0
   expect_to_rest_and_stay_still(edit world)
@@ -349,7 +326,7 @@ test "a worn peanut of gravel whose tip is poured outward comes to rest, and sta
   var world = World(:peanut, 1)
   world.obey(:set_spin(0.9))
   run(edit world, 20)
-  hold_still(edit world, 20 * 60)
+  hold_spin(edit world, 0.0, 20 * 60)
   pour_tip_outward(edit world, 0.4, 60)
   expect world.moon.mass.reach > 61.0
   expect_to_rest_and_stay_still(edit world)
