@@ -1,12 +1,16 @@
+import bytes
 import math
 import ./dice { Dice }
-import ./geometry { Vec2 }
+import ./geometry { Vec2, vec2 }
 import ./grid
+import ./ground { GroundKind }
+import ./hand { Tool }
 import ./history { History }
 import ./moon { Moon }
 import ./rubble { Rubble }
+import ./shapes { Shape }
 import ./swarm { Grain, Swarm }
-import ./world { World }
+import ./world { Order, SavedWorld, World }
 
 // This lets one helper run a Moon, a World or a History.
 pub trait Stepping { take_step(edit self) }
@@ -106,4 +110,35 @@ pub fn is_same(one: World, other: World) -> Bool {
     and one.flashes == other.flashes
     and one.year == other.year
     and (one.view_radius, one.time) == (other.view_radius, other.time)
+}
+
+// A good moon's file, once it has been changed.
+pub fn altered(good: [u8], change: fn(edit SavedWorld)) -> List<u8> {
+  (first_line, rest) = good.cut('\n')
+  var saved = bytes.try_decode<SavedWorld>(rest else []) else panic("the file is good")
+  change(edit saved)
+  concat([first_line, "\n", bytes.encode(saved)])
+}
+
+// What a person does, in numbers that a test can generate. A press is on or near the moon, a move
+// is about as far as a wide window goes, and a far move is well outside any.
+pub type Play =
+  | press(x: i8, y: i8, Tool)
+  | move(x: i8, y: i8)
+  | move_far(x: i8, y: i8)
+  | release
+  | spin(i8)
+  | ground(GroundKind)
+  | new_moon(Shape, seed: u8)
+
+pub fn Play.order(self) -> Order {
+  match self {
+    :press(x, y, tool) => :press(vec2(F64(x), F64(y)) / 160.0, tool)
+    :move(x, y) => :move(vec2(F64(x), F64(y)) / 40.0)
+    :move_far(x, y) => :move(vec2(F64(x), F64(y)))
+    :release => :release
+    :spin(rate) => :set_spin(F64(rate) / 100.0)
+    :ground(kind) => :set_ground(kind)
+    :new_moon(shape, seed) => :start_over(shape, seed)
+  }
 }

@@ -6,7 +6,7 @@ import ./geometry { Vec2, vec2, vec3 }
 import ./gravity { Field }
 import ./ground { GroundKind, Patch }
 import ./hand { Tool }
-import ./helpers { hold_spin, is_same, run }
+import ./helpers { Play, altered, hold_spin, is_same, run }
 import ./impact { Flash }
 import ./mass { Mass }
 import ./moon { Moon }
@@ -32,13 +32,6 @@ fn busy_world() -> World {
   world.obey(:press(vec2(0.2, 0), :strike))
   world.obey(:release)
   world
-}
-
-// A good file, once it has been changed.
-fn altered(change: fn(edit SavedWorld)) -> List<u8> {
-  var saved = busy_world().saved()
-  change(edit saved)
-  concat([first_line, bytes.encode(saved)])
 }
 
 test "a potato with 30,000 grains in flight comes back from its file, and goes on just the same" {
@@ -102,20 +95,25 @@ test "a file that isn't a whole moon is refused" {
 }
 
 test "a file whose grains don't add up is refused" {
-  expect read(altered((edit _) => {})) succeeds
-  expect read(altered((edit saved) => saved.moon.rubble.escaped += 1)) fails Refusal.wrong_total
-  expect read(altered((edit saved) => saved.moon.rubble.piles[0] -= 1)) fails Refusal.wrong_total
+  good = write(busy_world())
+  expect read(altered(good, (edit _) => {})) succeeds
   expect read(
-    altered((edit saved) => saved.moon.rubble.piles.fill(Int.max_value()))
+    altered(good, (edit saved) => saved.moon.rubble.escaped += 1)
+  ) fails Refusal.wrong_total
+  expect read(
+    altered(good, (edit saved) => saved.moon.rubble.piles[0] -= 1)
+  ) fails Refusal.wrong_total
+  expect read(
+    altered(good, (edit saved) => saved.moon.rubble.piles.fill(Int.max_value()))
   ) fails Refusal.wrong_total
 
   // These two come to 300,000, but only by way of a debt.
-  in_debt = altered((edit saved) => {
+  in_debt = altered(good, (edit saved) => {
     saved.moon.rubble.piles[0] += saved.moon.rubble.escaped + 1
     saved.moon.rubble.escaped = -1
   })
 
-  hollow = altered((edit saved) => {
+  hollow = altered(good, (edit saved) => {
     saved.moon.rubble.escaped += saved.moon.rubble.piles[0] + 1
     saved.moon.rubble.piles[0] = -1
   })
@@ -124,8 +122,8 @@ test "a file whose grains don't add up is refused" {
   expect read(hollow) fails Refusal.negative_pile
 }
 
-fn with_grain(change: fn(edit Grain)) -> List<u8> {
-  altered((edit saved) => {
+fn with_grain(good: [u8], change: fn(edit Grain)) -> List<u8> {
+  altered(good, (edit saved) => {
     var grain = saved.moon.rubble.flying.get(7)
     change(edit grain)
     saved.moon.rubble.flying.set(7, grain)
@@ -133,33 +131,38 @@ fn with_grain(change: fn(edit Grain)) -> List<u8> {
 }
 
 test "a file with a number that the page can't run with is refused, and the reason says where" {
+  good = write(busy_world())
   bad = each(F64.nan(), F64.infinity(), -1e30, 1e30)
   for (contents, reason) in [
-    (altered((edit saved) => saved.moon.spin = Spin(bad)), Refusal.bad_spin),
-    (with_grain((edit grain) => grain.at.x = bad), Refusal.bad_flight),
-    (with_grain((edit grain) => grain.velocity.z = bad), Refusal.bad_flight),
-    (altered((edit saved) => saved.moon.ground.cover(5, bad)), Refusal.bad_ground),
-    (altered((edit saved) => saved.moon.ground.start_quake(vec2(bad, 0), 1.0)), Refusal.bad_ground),
-    (altered((edit saved) => saved.moon.lately_shed = bad), Refusal.bad_ground),
-    (altered((edit saved) => saved.moon.mass.center.y = bad), Refusal.bad_gravity),
-    (altered((edit saved) => saved.moon.mass.reach = bad), Refusal.bad_gravity),
-    (altered((edit saved) => saved.moon.mass.inertia = bad), Refusal.bad_gravity),
-    (altered((edit saved) => saved.flashes[0].age = bad), Refusal.bad_scene),
-    (altered((edit saved) => saved.view_radius = bad), Refusal.bad_scene),
-    (altered((edit saved) => saved.time = bad), Refusal.bad_scene),
+    (altered(good, (edit saved) => saved.moon.spin = Spin(bad)), Refusal.bad_spin),
+    (with_grain(good, (edit grain) => grain.at.x = bad), Refusal.bad_flight),
+    (with_grain(good, (edit grain) => grain.velocity.z = bad), Refusal.bad_flight),
+    (altered(good, (edit saved) => saved.moon.ground.cover(5, bad)), Refusal.bad_ground),
+    (
+      altered(good, (edit saved) => saved.moon.ground.start_quake(vec2(bad, 0), 1.0)),
+      Refusal.bad_ground,
+    ),
+    (altered(good, (edit saved) => saved.moon.lately_shed = bad), Refusal.bad_ground),
+    (altered(good, (edit saved) => saved.moon.mass.center.y = bad), Refusal.bad_gravity),
+    (altered(good, (edit saved) => saved.moon.mass.reach = bad), Refusal.bad_gravity),
+    (altered(good, (edit saved) => saved.moon.mass.inertia = bad), Refusal.bad_gravity),
+    (altered(good, (edit saved) => saved.flashes[0].age = bad), Refusal.bad_scene),
+    (altered(good, (edit saved) => saved.view_radius = bad), Refusal.bad_scene),
+    (altered(good, (edit saved) => saved.time = bad), Refusal.bad_scene),
   ] {
     expect refusal_of(contents) == reason
   }
 }
 
 test "a file is refused for a spin of 5, a grain in no hand, too many strikes or too many bytes" {
-  expect read(altered((edit saved) => saved.moon.spin = Spin(5.0))) fails Refusal.bad_spin
-  expect read(altered((edit saved) => saved.moon.spin = Spin(-0.9))) succeeds
-  expect read(with_grain((edit grain) => grain.is_held = true)) fails Refusal.bad_flight
+  good = write(busy_world())
+  expect read(altered(good, (edit saved) => saved.moon.spin = Spin(5.0))) fails Refusal.bad_spin
+  expect read(altered(good, (edit saved) => saved.moon.spin = Spin(-0.9))) succeeds
+  expect read(with_grain(good, (edit grain) => grain.is_held = true)) fails Refusal.bad_flight
   expect read(
-    altered((edit saved) => saved.flashes.grow_by(300, saved.flashes[0]))
+    altered(good, (edit saved) => saved.flashes.grow_by(300, saved.flashes[0]))
   ) fails Refusal.bad_scene
-  shaken = altered((edit saved) => {
+  shaken = altered(good, (edit saved) => {
     for _ in 0..500 { saved.moon.ground.start_quake(vec2(0, 0), 1.0) }
   })
 
@@ -167,25 +170,11 @@ test "a file is refused for a spin of 5, a grain in no hand, too many strikes or
   expect read(concat([first_line, List.filled(largest, u8(0))])) fails Refusal.too_large
 }
 
-type Play =
-  | press(x: i8, y: i8, Tool)
-  | move(x: i8, y: i8)
-  | spin(i8)
-  | ground(GroundKind)
-  | new_moon(Shape, u8)
-
-test "a moon is within the limits after any play, once it's let go" (plays: [Play; 5]) {
+test "a moon is within the limits after any play, once it's let go" (plays: [Play; 7]) {
   set_time_limit(10m)
   var world = World(:clover, 1)
   for play in plays {
-    world.obey(match play {
-      :press(x, y, tool) => :press(vec2(F64(x), F64(y)) / 160.0, tool)
-      :move(x, y) => :move(vec2(F64(x), F64(y)))
-      :spin(rate) => :set_spin(F64(rate) / 100.0)
-      :ground(kind) => :set_ground(kind)
-      :new_moon(shape, seed) => :start_over(shape, seed)
-    })
-
+    world.obey(play.order())
     for _ in 0..3 { world.step() }
   }
 
@@ -234,7 +223,8 @@ fn extreme_moon(kind: Extreme) -> Moon {
 
 test "a file at the very limits opens, and takes every tool" {
   set_time_limit(5m)
-  contents = altered((edit saved) => saved.moon = extreme_moon(each(Extreme.all)).saved())
+  good = write(busy_world())
+  contents = altered(good, (edit saved) => saved.moon = extreme_moon(each(Extreme.all)).saved())
   expect contents.size < 12_000_000
   var world = brought_back(read(contents))
   for tool in Tool.all {

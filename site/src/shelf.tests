@@ -1,7 +1,6 @@
-import bytes
 import test_tabs { BrowserTab, css, open_blank_tab, open_tab, role, wait }
 import ./geometry { Vec2, vec2, vec3 }
-import ./helpers { moved, of_balls }
+import ./helpers { altered, moved, of_balls }
 import ./impact { Flash }
 import ./page_helpers {
   Pointer, choose_moon, chosen_ground, counts, middle_of, open_for, open_undrawn,
@@ -47,13 +46,6 @@ fn choose_file(tab: BrowserTab, name: Str, contents: [u8]) {
   tab.add_file(name, "application/octet-stream", contents)
   tab.type(css("input[type=file]"), name)
   wait(200ms)
-}
-
-fn altered(good: [u8], change: fn(edit SavedWorld)) -> List<u8> {
-  (first_line, rest) = good.cut('\n')
-  var saved = bytes.try_decode<SavedWorld>(rest else []) else panic("the file is good")
-  change(edit saved)
-  concat([first_line, "\n", bytes.encode(saved)])
 }
 
 test "the shelf lets go of a press, stops the moon, and takes the keys for the name" {

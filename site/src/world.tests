@@ -1,5 +1,5 @@
 import ./geometry { vec2 }
-import ./helpers { grains_in, hold_spin, moved, run }
+import ./helpers { Play, grains_in, hold_spin, moved, run }
 import ./reading { Reading, day_length }
 
 fn drag(edit world: World, path: [Vec2]) {
@@ -168,28 +168,17 @@ test "a moon can be spun to nothing, and then poured or rained back" {
   expect world.moon.mass.grains > 10_000
 }
 
-type Play = press(x: i8, y: i8, Tool) | move(x: i8, y: i8) | release | spin(i8) | ground(GroundKind)
-
-fn place(x: i8, y: i8) -> Vec2 { vec2(F64(x), F64(y)) / 40.0 }
-
-test "no play loses a grain, or makes a number that isn't one" (plays: [Play; 6]) {
+test "no play loses a grain, or makes a number that isn't one" (plays: [Play; 9]) {
   set_time_limit(5m)
   var world = World(:clover, 1)
   for play in plays {
-    world.obey(match play {
-      :press(x, y, tool) => :press(place(x, y) / 4.0, tool)
-      :move(x, y) => :move(place(x, y))
-      :release => :release
-      :spin(rate) => :set_spin(F64(rate) / 100.0)
-      :ground(kind) => :set_ground(kind)
-    })
-
+    world.obey(play.order())
     for _ in 0..3 { world.step() }
+    heap = world.moon.rubble
+    expect heap.piles.sum() + heap.flying.size + heap.escaped == 300_000
+    expect world.moon.spin.rate.abs() <= 0.9
+    expect heap.flying.numbers.all(number => number.is_finite())
   }
-
-  heap = world.moon.rubble
-  expect heap.piles.sum() + heap.flying.size + heap.escaped == 300_000
-  expect world.moon.spin.rate.abs() <= 0.9 and heap.flying.numbers.all(number => number.is_finite())
 }
 
 test "meteors strike a moon that's left alone, and their flashes fade" {
