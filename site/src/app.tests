@@ -1,54 +1,13 @@
-import test_tabs { BoundingBox, BrowserTab, TestColor, css, open_blank_tab, open_tab, wait }
+import test_tabs { BoundingBox, BrowserTab, TestColor, css, open_tab, wait }
 import ./geometry { vec2 }
 import ./hand { Tool }
 import ./page_helpers {
-  Pointer, choose_moon, chosen_ground, counts, day, grains, open_for, open_undrawn,
+  Pointer, choose_moon, chosen_ground, color, counts, day, grains, open_drawn, open_for,
+  open_undrawn, patch, point, watch,
 }
 import ./shapes
 
 with test_tabs
-
-// In this window a cell starts five pixels wide. Tests give places in pixels from the moon's
-// center.
-fn open_moon() -> BrowserTab {
-  tab = open_blank_tab()
-  tab.add_gpu()
-  tab.resize(1000, 560)
-  tab.set_frame_rate(15)
-  tab.visit("/")
-  watch(tab, 100ms)
-  tab
-}
-
-// The GPU is drawn in software, so only the last frames of a wait are drawn.
-fn watch(tab: BrowserTab, time: Duration) {
-  tab.set_gpu_drawing(false)
-  wait(time)
-  tab.set_gpu_drawing(true)
-  wait(140ms)
-  tab.set_gpu_drawing(false)
-}
-
-// A square of 25 pixels, three apart, around a point. The ground is too speckled to judge by one.
-fn patch(tab: BrowserTab, x: Int, y: Int) -> List<TestColor> {
-  List.filled_by(
-    25,
-    k => tab.color_at(css("canvas"), F64(500 + x + k % 5 * 3 - 6), F64(280 + y + k / 5 * 3 - 6)),
-  )
-}
-
-fn color(tab: BrowserTab, x: Int, y: Int) -> TestColor {
-  pixels = patch(tab, x, y)
-  TestColor {
-    r: pixels.sum(pixel => pixel.r) / pixels.size,
-    g: pixels.sum(pixel => pixel.g) / pixels.size,
-    b: pixels.sum(pixel => pixel.b) / pixels.size,
-  }
-}
-
-fn point(tab: BrowserTab, x: Int, y: Int) {
-  tab.point_at(css("canvas"), F64(500 + x), F64(280 + y))
-}
 
 fn is_gold(pixel: TestColor) -> Bool { pixel.r > 110 and pixel.r > pixel.b + 40 }
 
@@ -61,7 +20,7 @@ fn has_dot_above(tab: BrowserTab, height: Int) -> Bool {
 
 test "the readout gives the day, and says where every grain is" {
   set_time_limit(10m)
-  tab = open_moon()
+  tab = open_drawn()
   expect tab.texts(css(".mood")) == ["Landslides"]
   expect tab.texts(css(".readout dt"))
     == ["One day", "On the moon", "In flight", "Escaped", "All grains"]
@@ -74,7 +33,7 @@ test "the readout gives the day, and says where every grain is" {
 
 test "the moon is a rusty oval, lit from the left" {
   set_time_limit(10m)
-  tab = open_moon()
+  tab = open_drawn()
   (lit, night) = (color(tab, -50, -5), color(tab, 110, 60))
   expect lit.r > 80 and lit.r > lit.b + 20
   expect night.r < 60 and night.b > night.r
@@ -83,7 +42,7 @@ test "the moon is a rusty oval, lit from the left" {
 
 test "the moon turns clockwise, so its left tip rises" {
   set_time_limit(10m)
-  tab = open_moon()
+  tab = open_drawn()
   watch(tab, 1.1s)
   expect color(tab, -120, -120).r > 100
   expect color(tab, -130, 112).r < 50
@@ -91,21 +50,21 @@ test "the moon turns clockwise, so its left tip rises" {
 
 test "a boulder catches the sun, and casts a shadow away from it" {
   set_time_limit(10m)
-  tab = open_moon()
+  tab = open_drawn()
   expect color(tab, 60, -6).r > 100
   expect color(tab, 82, 9).r < 40
 }
 
 test "pale stones tumble down the tip as it starts to slide" {
   set_time_limit(10m)
-  tab = open_moon()
+  tab = open_drawn()
   expect patch(tab, -160, -25).count(pixel => pixel.b > 170) >= 3
   expect patch(tab, -20, -90).all(pixel => pixel.b < 130)
 }
 
 test "the sun's glare and the blue planet are in opposite corners" {
   set_time_limit(10m)
-  tab = open_moon()
+  tab = open_drawn()
   (glare, planet) = (color(tab, -485, -265), color(tab, 362, 148))
   expect glare.r > 50 and glare.r > glare.b
   expect planet.b > 100 and planet.b > planet.r + 40
@@ -113,7 +72,7 @@ test "the sun's glare and the blue planet are in opposite corners" {
 
 test "a dotted line shows where spin cancels gravity, and widens as the spin slows" {
   set_time_limit(10m)
-  tab = open_moon()
+  tab = open_drawn()
   expect has_dot_above(tab, 177) and not has_dot_above(tab, 225)
   tab.type("Spin", "0.35")
   watch(tab, 0s)
@@ -122,7 +81,7 @@ test "a dotted line shows where spin cancels gravity, and widens as the spin slo
 
 test "a fast spin brightens the ground, and flings out two arms of gravel" {
   set_time_limit(10m)
-  tab = open_moon()
+  tab = open_drawn()
   tab.type("Spin", "0.65")
   watch(tab, 5s)
   expect tab.texts(css(".mood")) == ["Shedding gravel"]
@@ -143,7 +102,7 @@ test "a fast spin brightens the ground, and flings out two arms of gravel" {
 
 test "the slider, a drag around the moon and the arrow keys all change its day" {
   set_time_limit(10m)
-  tab = open_moon()
+  tab = open_drawn()
   tab.type("Spin", "0")
   watch(tab, 4s)
   expect day(tab) == "endless"
@@ -166,7 +125,7 @@ test "the slider, a drag around the moon and the arrow keys all change its day" 
 
 test "a scoopful of gravel follows the pointer, and is counted as in flight" {
   set_time_limit(10m)
-  tab = open_moon()
+  tab = open_drawn()
   tab.type("Spin", "0")
   point(tab, -40, 0)
   tab.pointer_down()
@@ -181,7 +140,7 @@ test "a scoopful of gravel follows the pointer, and is counted as in flight" {
 
 test "poured gravel comes from the escaped grains, and lands bright" {
   set_time_limit(10m)
-  tab = open_moon()
+  tab = open_drawn()
   tab.type("Spin", "0")
   (escaped, weathered) = (grains(tab, "escaped"), color(tab, -6, -63))
   tab.click("Pour")
@@ -201,7 +160,7 @@ test "poured gravel comes from the escaped grains, and lands bright" {
 
 test "the hint says that the sky is full only while pouring into orbit waits" {
   set_time_limit(10m)
-  tab = open_moon()
+  tab = open_drawn()
   tab.click("New moon")
   tab.click("Ball")
   tab.type("Spin", "0.2")
@@ -229,7 +188,7 @@ test "the hint says that the sky is full only while pouring into orbit waits" {
 
 test "a strike flashes where it hits, and leaves a bright crater" {
   set_time_limit(10m)
-  tab = open_moon()
+  tab = open_drawn()
   tab.type("Spin", "0")
   weathered = color(tab, -15, -50)
   tab.press("3")
@@ -246,7 +205,7 @@ test "a strike flashes where it hits, and leaves a bright crater" {
 test "every tool can be used with the keyboard alone" {
   set_time_limit(10m)
   tool = each(Tool.all)
-  tab = open_moon()
+  tab = open_drawn()
   tab.type("Spin", "0")
   (on_moon, escaped) = (grains(tab, "on-moon"), grains(tab, "escaped"))
   tab.press("{Int(tool) + 1}")
@@ -265,7 +224,7 @@ fn middle_of_cross(tab: BrowserTab) -> (F64, F64) {
 
 test "the keys carry a scoopful to the cross, and a pointer can take over from them" {
   set_time_limit(10m)
-  tab = open_moon()
+  tab = open_drawn()
   tab.type("Spin", "0")
   expect tab.count(css(".cross")) == 0
   tab.key_down("x")
@@ -287,7 +246,7 @@ test "the keys carry a scoopful to the cross, and a pointer can take over from t
 
 test "a second press of the key stops the pouring" {
   set_time_limit(10m)
-  tab = open_moon()
+  tab = open_drawn()
   tab.type("Spin", "0")
   before = grains(tab, "escaped")
   for key in ["2", "x", "x"] {
@@ -302,7 +261,7 @@ test "a second press of the key stops the pouring" {
 
 test "the slope map shows the same ground as gentle at a slow spin, and steep at a fast one" {
   set_time_limit(10m)
-  tab = open_moon()
+  tab = open_drawn()
   tab.type("Spin", "0.3")
   expect tab.count(css(".key")) == 0
   tab.click("Slopes")
@@ -320,7 +279,7 @@ test "the slope map shows the same ground as gentle at a slow spin, and steep at
 
 test "the page tells of the season, until a person takes over" {
   set_time_limit(10m)
-  tab = open_moon()
+  tab = open_drawn()
   wait(3s)
   expect tab.texts(css(".season")) == ["Sunlight is speeding it up."]
   tab.press("right")
@@ -330,7 +289,7 @@ test "the page tells of the season, until a person takes over" {
 
 test "a pause holds the grains still, and play lets them go" {
   set_time_limit(10m)
-  tab = open_moon()
+  tab = open_drawn()
   tab.press("p")
   tab.type("Spin", "0.8")
   wait(1s)
@@ -342,7 +301,7 @@ test "a pause holds the grains still, and play lets them go" {
 
 test "the about box explains the moon, and lists the keys" {
   set_time_limit(10m)
-  tab = open_moon()
+  tab = open_drawn()
   tab.click("About")
   expect tab.is_visible("Which way is down?") and tab.is_visible("Pause or play")
   expect tab.has_text(css("dl.shortcuts"), "Undo")
@@ -355,7 +314,7 @@ test "the about box explains the moon, and lists the keys" {
 
 test "on a phone the panels leave the moon clear, and a second finger doesn't drop the scoop" {
   set_time_limit(10m)
-  tab = open_moon()
+  tab = open_drawn()
   tab.resize(390, 780)
   (panel, toolbar) = (tab.bounding_box(css(".readout")), tab.bounding_box(css(".toolbar")))
   expect panel.y + panel.height < 240.0 and toolbar.y > 600.0
@@ -377,7 +336,7 @@ fn distance_from_middle(box: BoundingBox, width: Int, height: Int) -> F64 {
 test "on a phone held sideways a peanut turns clear of the panels, and its lowest part is scooped" {
   set_time_limit(10m)
   (width, height) = each((780, 360), (667, 375))
-  tab = open_moon()
+  tab = open_drawn()
   tab.resize(width, height)
   tab.click("New moon")
   tab.click("Peanut")
@@ -408,13 +367,7 @@ fn is_inside(inner: BoundingBox, outer: BoundingBox) -> Bool {
 
 test "any sideways phone shows every control and count, outside the circle that any moon fits in" {
   set_time_limit(10m)
-  has_touch = each(false, true)
-  tab = open_blank_tab()
-  if has_touch { tab.add_touch_screen() }
-  tab.add_gpu()
-  tab.set_gpu_drawing(false)
-  tab.set_frame_rate(15)
-  tab.visit("/")
+  tab = open_for(each(Pointer.all))
 
   // The readout is at its tallest with a season and the key to the slopes.
   wait(3s)
@@ -444,14 +397,7 @@ test "any sideways phone shows every control and count, outside the circle that 
 
 test "on an upright or a sideways phone, Undo and Shelf are in sight and leave a peanut clear" {
   set_time_limit(10m)
-  has_touch = each(false, true)
-  tab = open_blank_tab()
-  if has_touch { tab.add_touch_screen() }
-  tab.add_gpu()
-  tab.set_gpu_drawing(false)
-  tab.set_frame_rate(15)
-  tab.visit("/")
-  wait(200ms)
+  tab = open_for(each(Pointer.all))
   for (width, height) in [(780, 360), (667, 375), (390, 780), (375, 812), (360, 780)] {
     tab.resize(width, height)
     window = BoundingBox { x: 0.0, y: 0.0, width: F64(width), height: F64(height) }
@@ -470,7 +416,7 @@ test "on an upright or a sideways phone, Undo and Shelf are in sight and leave a
 
 test "a new moon has the shape that's chosen" {
   set_time_limit(10m)
-  tab = open_moon()
+  tab = open_drawn()
   expect color(tab, -180, -25).r > 100
   tab.click("New moon")
   tab.click("Ball")
@@ -481,7 +427,7 @@ test "a new moon has the shape that's chosen" {
 
 test "the moon is drawn again after the GPU is lost" {
   set_time_limit(10m)
-  tab = open_moon()
+  tab = open_drawn()
   tab.lose_gpu(missing_for: 1s)
 
   // The backdrop is painted only once, so every frame of this wait has to be drawn.
@@ -500,7 +446,7 @@ test "a browser without WebGPU is told so" {
 
 test "Undo takes a strike's pale crater off the picture, and puts its grains back" {
   set_time_limit(10m)
-  tab = open_moon()
+  tab = open_drawn()
   choose_moon(tab, "Ball")
   tab.type("Spin", "0")
   watch(tab, 2s)
@@ -696,13 +642,7 @@ test "the toolbar shows a change of ground even while the GPU is away" {
 
 test "on any phone each ground can be read and tapped, and the panels leave a peanut clear" {
   set_time_limit(10m)
-  tab = open_blank_tab()
-  tab.add_touch_screen()
-  tab.add_gpu()
-  tab.set_gpu_drawing(false)
-  tab.set_frame_rate(15)
-  tab.visit("/")
-  wait(200ms)
+  tab = open_for(:finger)
   tab.tap("Pour")
   for (width, height) in [(780, 360), (667, 375), (390, 780)] {
     tab.resize(width, height)

@@ -1,4 +1,4 @@
-import test_tabs { BrowserTab, css, open_blank_tab, role, wait }
+import test_tabs { BrowserTab, TestColor, css, open_blank_tab, role, wait }
 import ./geometry { Vec2, vec2 }
 
 pub fn grains(tab: BrowserTab, kind: Str) -> Int {
@@ -7,20 +7,61 @@ pub fn grains(tab: BrowserTab, kind: Str) -> Int {
 
 pub fn day(tab: BrowserTab) -> Text { tab.texts(css(".day dd"))[0] }
 
-// For tests that look at no pixel. Nothing is drawn, and the window is small.
-pub fn open_undrawn(browser: Str = "tab") -> BrowserTab {
+// The page has a GPU, but draws nothing yet, and no time has passed.
+fn open_page(width: Int, height: Int, has_touch: Bool = false, browser: Str = "tab") -> BrowserTab {
   tab = open_blank_tab(browser)
-  visit_undrawn(tab, 780, 360)
-  tab
-}
-
-fn visit_undrawn(tab: BrowserTab, width: Int, height: Int) {
+  if has_touch { tab.add_touch_screen() }
   tab.add_gpu()
   tab.set_gpu_drawing(false)
   tab.resize(width, height)
   tab.set_frame_rate(15)
   tab.visit("/")
+  tab
+}
+
+// For tests that look at no pixel. Nothing is drawn, and the window is small.
+pub fn open_undrawn(browser: Str = "tab") -> BrowserTab {
+  tab = open_page(780, 360, browser: browser)
   wait(200ms)
+  tab
+}
+
+// For tests that look at pixels. In this window a cell starts five pixels wide, and the helpers
+// below give places in pixels from the moon's center.
+pub fn open_drawn() -> BrowserTab {
+  tab = open_page(1000, 560)
+  watch(tab, 100ms)
+  tab
+}
+
+// The GPU is drawn in software, so only the last frames of a wait are drawn.
+pub fn watch(tab: BrowserTab, time: Duration) {
+  tab.set_gpu_drawing(false)
+  wait(time)
+  tab.set_gpu_drawing(true)
+  wait(140ms)
+  tab.set_gpu_drawing(false)
+}
+
+// A square of 25 pixels, three apart, around a point. The ground is too speckled to judge by one.
+pub fn patch(tab: BrowserTab, x: Int, y: Int) -> List<TestColor> {
+  List.filled_by(
+    25,
+    k => tab.color_at(css("canvas"), F64(500 + x + k % 5 * 3 - 6), F64(280 + y + k / 5 * 3 - 6)),
+  )
+}
+
+pub fn color(tab: BrowserTab, x: Int, y: Int) -> TestColor {
+  pixels = patch(tab, x, y)
+  TestColor {
+    r: pixels.sum(pixel => pixel.r) / pixels.size,
+    g: pixels.sum(pixel => pixel.g) / pixels.size,
+    b: pixels.sum(pixel => pixel.b) / pixels.size,
+  }
+}
+
+pub fn point(tab: BrowserTab, x: Int, y: Int) {
+  tab.point_at(css("canvas"), F64(500 + x), F64(280 + y))
 }
 
 // Its places are in the window, and it presses on whatever is on top there.
@@ -28,15 +69,12 @@ pub type Pointer = mouse | finger
 
 // Nothing is drawn. A mouse has a laptop's window, and a finger an upright phone's.
 pub fn open_for(pointer: Pointer) -> BrowserTab {
-  tab = open_blank_tab()
-  match pointer {
-    :mouse => visit_undrawn(tab, 1280, 720)
-    :finger => {
-      tab.add_touch_screen()
-      visit_undrawn(tab, 390, 780)
-    }
+  tab = match pointer {
+    :mouse => open_page(1280, 720)
+    :finger => open_page(390, 780, has_touch: true)
   }
 
+  wait(200ms)
   tab
 }
 
