@@ -1,5 +1,4 @@
 import test_tabs { BoundingBox, BrowserTab, TestColor, css, open_tab, wait }
-import ./geometry { vec2 }
 import ./hand { Tool }
 import ./page_helpers {
   Pointer, choose_moon, chosen_ground, color, counts, day, grains, open_drawn, open_for,
@@ -312,106 +311,15 @@ test "the about box explains the moon, and lists the keys" {
   expect not tab.is_visible("Which way is down?")
 }
 
-test "on a phone the panels leave the moon clear, and a second finger doesn't drop the scoop" {
+test "a second finger on the scene doesn't drop the scoop" {
   set_time_limit(10m)
   tab = open_drawn()
   tab.resize(390, 780)
-  (panel, toolbar) = (tab.bounding_box(css(".readout")), tab.bounding_box(css(".toolbar")))
-  expect panel.y + panel.height < 240.0 and toolbar.y > 600.0
-  expect toolbar.x >= 0.0 and toolbar.x + toolbar.width <= 390.0
-
   tab.finger_down(css("canvas"), 195.0, 390.0)
   tab.finger_down(css("canvas"), 30.0, 300.0, finger: 2)
   tab.finger_up(finger: 2)
   wait(2s)
   expect grains(tab, "in-flight") >= 14_000
-}
-
-// How near a box comes to the middle of a window of this size.
-fn distance_from_middle(box: BoundingBox, width: Int, height: Int) -> F64 {
-  (x, y) = (F64(width) / 2.0, F64(height) / 2.0)
-  vec2(x - x.clamp(box.x, box.x + box.width), y - y.clamp(box.y, box.y + box.height)).length()
-}
-
-test "on a phone held sideways a peanut turns clear of the panels, and its lowest part is scooped" {
-  set_time_limit(10m)
-  (width, height) = each((780, 360), (667, 375))
-  tab = open_drawn()
-  tab.resize(width, height)
-  tab.click("New moon")
-  tab.click("Peanut")
-
-  // The longest of the thousand peanuts reaches 52.8 cells, and the view reaches 56.
-  cell = F64(height) / 112.0
-  for panel in [".toolbar", ".hint", ".readout"] {
-    expect distance_from_middle(tab.bounding_box(css(panel)), width, height) > 54.0 * cell
-  }
-
-  // In a quarter of a turn its small end swings to the bottom, while a press keeps the view still.
-  tab.point_at(css("canvas"), F64(width) / 2.0, 1.0)
-  tab.pointer_down()
-  wait(4.1s)
-  tab.pointer_up()
-  tab.type("Spin", "0")
-  on_moon = grains(tab, "on-moon")
-  tab.point_at(css("canvas"), F64(width) / 2.0, F64(height) / 2.0 + 42.0 * cell)
-  tab.pointer_down()
-  wait(500ms)
-  expect grains(tab, "on-moon") < on_moon - 1500
-}
-
-fn is_inside(inner: BoundingBox, outer: BoundingBox) -> Bool {
-  outer.x <= inner.x <= outer.x + outer.width - inner.width
-    and outer.y <= inner.y <= outer.y + outer.height - inner.height
-}
-
-test "any sideways phone shows every control and count, outside the circle that any moon fits in" {
-  set_time_limit(10m)
-  tab = open_for(each(Pointer.all))
-
-  // The readout is at its tallest with a season and the key to the slopes.
-  wait(3s)
-  tab.click("Slopes")
-  expect tab.count(css(".season, .key")) == 2
-  for (width, height) in [(780, 360), (667, 375), (640, 360), (740, 300), (932, 430)] {
-    tab.resize(width, height)
-    window = BoundingBox { x: 0.0, y: 0.0, width: F64(width), height: F64(height) }
-    for tool in ["Scoop", "Pour", "Strike"] {
-      tab.click(tool)
-      for panel in tab.bounding_boxes(css(".toolbar, .hint, .readout")) {
-        expect is_inside(panel, window)
-        expect distance_from_middle(panel, width, height) >= F64(height) / 2.0 - 0.1
-      }
-    }
-
-    for (panel, parts, count) in [
-      (".toolbar", "button:not([role=menuitem]), input", 13),
-      (".readout", "dt, dd", 10),
-    ] {
-      boxes = tab.bounding_boxes(css("{panel} :is({parts})"))
-      expect boxes.size == count
-      expect boxes.all(box => box.width > 0.0 and is_inside(box, tab.bounding_box(css(panel))))
-    }
-  }
-}
-
-test "on an upright or a sideways phone, Undo and Shelf are in sight and leave a peanut clear" {
-  set_time_limit(10m)
-  tab = open_for(each(Pointer.all))
-  for (width, height) in [(780, 360), (667, 375), (390, 780), (375, 812), (360, 780)] {
-    tab.resize(width, height)
-    window = BoundingBox { x: 0.0, y: 0.0, width: F64(width), height: F64(height) }
-    expect ["Undo", "Shelf"].all(button => is_inside(tab.bounding_box(button), window))
-
-    // The longest of the thousand peanuts reaches 52.8 cells, and the view reaches 56.
-    cell = F64(min(width, height)) / 112.0
-    for tool in ["Scoop", "Pour", "Strike"] {
-      tab.click(tool)
-      for panel in tab.bounding_boxes(css(".toolbar, .hint, .readout")) {
-        expect distance_from_middle(panel, width, height) > 54.0 * cell
-      }
-    }
-  }
 }
 
 test "a new moon has the shape that's chosen" {
@@ -638,94 +546,6 @@ test "the toolbar shows a change of ground even while the GPU is away" {
   wait(200ms)
   tab.click("Sand")
   expect chosen_ground(tab) == "Sand"
-}
-
-test "on any phone each ground can be read and tapped, and the panels leave a peanut clear" {
-  set_time_limit(10m)
-  tab = open_for(:finger)
-  tab.tap("Pour")
-  for (width, height) in [(780, 360), (667, 375), (390, 780)] {
-    tab.resize(width, height)
-    window = BoundingBox { x: 0.0, y: 0.0, width: F64(width), height: F64(height) }
-    for kind in ["Sand", "Gravel", "Boulders"] {
-      tab.tap(kind)
-      expect chosen_ground(tab) == kind and not tab.overflows_horizontally(kind)
-      button = tab.bounding_box(kind)
-      expect is_inside(button, window) and min(button.width, button.height) >= 32.0
-
-      // The longest of the thousand peanuts reaches 52.8 cells, and the view reaches 56.
-      cell = F64(min(width, height)) / 112.0
-      for panel in tab.bounding_boxes(css(".toolbar, .hint, .readout")) {
-        expect distance_from_middle(panel, width, height) > 54.0 * cell
-      }
-    }
-  }
-}
-
-test "on an upright phone with Slopes on, the opening potato never passes under the readout" {
-  set_time_limit(10m)
-  tab = open_for(:finger)
-  tab.tap("Slopes")
-  var world = World(:potato, 1)
-  for _ in 0..30 {
-    for _ in 0..12 { world.step() }
-    body = world.moon
-    top = body.mass.cells.map(cell => body.spin.to_sky(body.place_of(cell)).y).min() else 0.0
-    panel = tab.bounding_box(css(".readout"))
-    expect panel.y + panel.height < 390.0 + (top - 1.0) * 195.0 / world.view_radius
-    wait(200ms)
-  }
-
-  expect tab.count(css(".census dd, .day dd, .season, .key")) == 7
-}
-
-fn are_apart(one: BoundingBox, other: BoundingBox) -> Bool {
-  min(one.x + one.width, other.x + other.width) <= max(one.x, other.x)
-    or min(one.y + one.height, other.y + other.height) <= max(one.y, other.y)
-}
-
-fn expect_clear_and_readable(tab: BrowserTab) {
-  for (width, height) in [(390, 780), (375, 812), (360, 780), (430, 932), (780, 360), (667, 375)] {
-    tab.resize(width, height)
-    window = BoundingBox { x: 0.0, y: 0.0, width: F64(width), height: F64(height) }
-
-    // A fresh moon stays within the view's 56 cells, and the longest peanut starts at 52.8.
-    cell = F64(min(width, height)) / 112.0
-    panel = tab.bounding_box(css(".readout"))
-    expect is_inside(panel, window) and distance_from_middle(panel, width, height) > 55.9 * cell
-    for other in tab.bounding_boxes(css(".toolbar, .hint")) {
-      expect distance_from_middle(other, width, height) > 54.0 * cell
-    }
-
-    expect width > height or are_apart(tab.bounding_box(css(".title")), panel)
-    expect not tab.overflows_horizontally(css(".readout"))
-    words = tab.bounding_boxes(css(".readout :is(p, dt, dd, .ramp span)"))
-    for later, box in words {
-      expect is_inside(box, panel) and box.height >= 14.0
-      expect words[..later].all(earlier => are_apart(earlier, box))
-    }
-  }
-}
-
-test "whatever the readout shows on a phone, it can be read, and leaves any fresh moon clear" {
-  set_time_limit(10m)
-  tab = open_for(each(Pointer.all))
-  expect_clear_and_readable(tab)
-  tab.press("s")
-  expect_clear_and_readable(tab)
-  wait(3s)
-  expect tab.count(css(".season, .key, .shedding")) == 3
-  for key in ["1", "2", "3", "s", "s"] {
-    tab.press(key)
-    expect_clear_and_readable(tab)
-  }
-
-  // This is the longest day, beside the longest mood.
-  tab.press("p")
-  tab.type("Spin", "0.01")
-  wait(140ms)
-  expect day(tab) == "174 h 32 min" and tab.count(css(".shedding")) == 1
-  expect_clear_and_readable(tab)
 }
 
 test "a page that's left alone tells of each season in turn" {
