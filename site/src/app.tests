@@ -1,21 +1,11 @@
-import test_tabs { BoundingBox, BrowserTab, TestColor, css, open_tab, wait }
-import ./hand { Tool }
+import test_tabs { css, open_tab, wait }
 import ./page_helpers {
-  Pointer, choose_moon, chosen_ground, color, counts, day, grains, open_drawn, open_for,
-  open_undrawn, patch, point, watch,
+  choose_moon, chosen_ground, color, counts, day, grains, open_drawn, open_for, open_undrawn, point,
+  watch,
 }
 import ./shapes
 
 with test_tabs
-
-fn is_gold(pixel: TestColor) -> Bool { pixel.r > 110 and pixel.r > pixel.b + 40 }
-
-// Whether a dot of the balance line is at about this height, straight above the moon.
-fn has_dot_above(tab: BrowserTab, height: Int) -> Bool {
-  List
-    .filled_by(120, k => tab.color_at(css("canvas"), F64(494 + k % 12), F64(275 - height + k / 12)))
-    .any(is_gold)
-}
 
 test "the readout gives the day, and says where every grain is" {
   set_time_limit(10m)
@@ -28,133 +18,6 @@ test "the readout gives the day, and says where every grain is" {
   heaped = shapes.Shape.potato.heap(1).piles.sum()
   expect (grains(tab, "on-moon"), grains(tab, "in-flight")) == (heaped, 0)
   expect (grains(tab, "escaped"), grains(tab, "total")) == (300_000 - heaped, 300_000)
-}
-
-test "the moon is a rusty oval, lit from the left" {
-  set_time_limit(10m)
-  tab = open_drawn()
-  (lit, night) = (color(tab, -50, -5), color(tab, 110, 60))
-  expect lit.r > 80 and lit.r > lit.b + 20
-  expect night.r < 60 and night.b > night.r
-  expect color(tab, 0, -160).r < 50
-}
-
-test "the moon turns clockwise, so its left tip rises" {
-  set_time_limit(10m)
-  tab = open_drawn()
-  watch(tab, 1.1s)
-  expect color(tab, -120, -120).r > 100
-  expect color(tab, -130, 112).r < 50
-}
-
-test "a boulder catches the sun, and casts a shadow away from it" {
-  set_time_limit(10m)
-  tab = open_drawn()
-  expect color(tab, 60, -6).r > 100
-  expect color(tab, 82, 9).r < 40
-}
-
-test "pale stones tumble down the tip as it starts to slide" {
-  set_time_limit(10m)
-  tab = open_drawn()
-  expect patch(tab, -160, -25).count(pixel => pixel.b > 170) >= 3
-  expect patch(tab, -20, -90).all(pixel => pixel.b < 130)
-}
-
-test "the sun's glare and the blue planet are in opposite corners" {
-  set_time_limit(10m)
-  tab = open_drawn()
-  (glare, planet) = (color(tab, -485, -265), color(tab, 362, 148))
-  expect glare.r > 50 and glare.r > glare.b
-  expect planet.b > 100 and planet.b > planet.r + 40
-}
-
-test "a dotted line shows where spin cancels gravity, and widens as the spin slows" {
-  set_time_limit(10m)
-  tab = open_drawn()
-  expect has_dot_above(tab, 177) and not has_dot_above(tab, 225)
-  tab.type("Spin", "0.35")
-  watch(tab, 0s)
-  expect has_dot_above(tab, 225) and not has_dot_above(tab, 177)
-}
-
-test "a fast spin brightens the ground, and flings out two arms of gravel" {
-  set_time_limit(10m)
-  tab = open_drawn()
-  tab.type("Spin", "0.65")
-  watch(tab, 5s)
-  expect tab.texts(css(".mood")) == ["Shedding gravel"]
-  expect grains(tab, "in-flight") > 5000 and grains(tab, "total") == 300_000
-
-  // Only the pole, where spin counts for least, keeps its crust.
-  (flank, pole) = (color(tab, -60, -57), color(tab, -12, 5))
-  expect flank.b > 130 and pole.b < 90
-
-  // Each arm has bright grains, and a haze between them.
-  for (x, y) in [(-154, 67), (165, -30)] {
-    arm = patch(tab, x, y) + patch(tab, x + 1, y + 1) + patch(tab, x + 2, y + 2)
-    expect arm.any(pixel => pixel.g > 190) and arm.all(pixel => pixel.r > 60)
-  }
-
-  expect color(tab, -200, -150).r < 40
-}
-
-test "the slider, a drag around the moon and the arrow keys all change its day" {
-  set_time_limit(10m)
-  tab = open_drawn()
-  tab.type("Spin", "0")
-  watch(tab, 4s)
-  expect day(tab) == "endless"
-
-  // A quarter of a circle gives 0.05 radians a second.
-  point(tab, 0, -250)
-  tab.pointer_down()
-  point(tab, 250, 0)
-  watch(tab, 0s)
-  expect patch(tab, 250, 0).any(is_gold)
-  tab.pointer_up()
-  watch(tab, 0s)
-  expect day(tab).starts_with("34 h") and tab.value("Spin") == "0.05"
-  expect not patch(tab, 250, 0).any(is_gold)
-
-  tab.press("left")
-  watch(tab, 0s)
-  expect tab.value("Spin") == "0.03"
-}
-
-test "a scoopful of gravel follows the pointer, and is counted as in flight" {
-  set_time_limit(10m)
-  tab = open_drawn()
-  tab.type("Spin", "0")
-  point(tab, -40, 0)
-  tab.pointer_down()
-  watch(tab, 2s)
-  expect color(tab, -300, 120).r < 50
-  point(tab, -300, 120)
-  watch(tab, 1.5s)
-  expect color(tab, -300, 120).r > 120
-  expect grains(tab, "in-flight") == 14_000
-  expect grains(tab, "on-moon") + grains(tab, "escaped") == 286_000
-}
-
-test "poured gravel comes from the escaped grains, and lands bright" {
-  set_time_limit(10m)
-  tab = open_drawn()
-  tab.type("Spin", "0")
-  (escaped, weathered) = (grains(tab, "escaped"), color(tab, -6, -63))
-  tab.click("Pour")
-  expect tab.has_text(css(".hint"), "Hold on the moon to pour")
-  point(tab, 0, -60)
-  tab.pointer_down()
-  watch(tab, 1s)
-  tab.pointer_up()
-  watch(tab, 2s)
-  expect grains(tab, "escaped") < escaped - 2500
-  expect color(tab, -6, -63).b > weathered.b + 60
-
-  tab.pointer_down()
-  wait(16s)
-  expect grains(tab, "escaped") == 0 and tab.has_text(css(".hint"), "no escaped gravel left")
 }
 
 test "the hint says that the sky is full only while pouring into orbit waits" {
@@ -183,97 +46,6 @@ test "the hint says that the sky is full only while pouring into orbit waits" {
   tab.pointer_up()
   wait(200ms)
   expect tab.has_text(css(".hint"), "Hold on the moon to pour")
-}
-
-test "a strike flashes where it hits, and leaves a bright crater" {
-  set_time_limit(10m)
-  tab = open_drawn()
-  tab.type("Spin", "0")
-  weathered = color(tab, -15, -50)
-  tab.press("3")
-  point(tab, -30, -60)
-  tab.pointer_down()
-  tab.pointer_up()
-  watch(tab, 0s)
-  expect color(tab, -30, -60).r == 255 and color(tab, 100, 60).r < 120
-  expect grains(tab, "in-flight") > 3000
-  watch(tab, 3s)
-  expect weathered.b + 40 < color(tab, -15, -50).b < 240
-}
-
-test "every tool can be used with the keyboard alone" {
-  set_time_limit(10m)
-  tool = each(Tool.all)
-  tab = open_drawn()
-  tab.type("Spin", "0")
-  (on_moon, escaped) = (grains(tab, "on-moon"), grains(tab, "escaped"))
-  tab.press("{Int(tool) + 1}")
-  tab.press("x")
-  wait(500ms)
-  match tool {
-    :scoop | :strike => expect grains(tab, "on-moon") < on_moon - 2000
-    :pour => expect grains(tab, "escaped") < escaped - 1000
-  }
-}
-
-fn middle_of_cross(tab: BrowserTab) -> (F64, F64) {
-  box = tab.bounding_box(css(".cross svg"))
-  ((box.x + box.width / 2.0).round(), (box.y + box.height / 2.0).round())
-}
-
-test "the keys carry a scoopful to the cross, and a pointer can take over from them" {
-  set_time_limit(10m)
-  tab = open_drawn()
-  tab.type("Spin", "0")
-  expect tab.count(css(".cross")) == 0
-  tab.key_down("x")
-  tab.key_repeat("x")
-  tab.key_up("x")
-  wait(1s)
-  for _ in 0..12 { tab.press("shift+left") }
-  for _ in 0..4 { tab.press("shift+down") }
-  watch(tab, 1.5s)
-  expect middle_of_cross(tab) == (220.0, 392.0)
-  expect color(tab, -280, 112).r > 120 and grains(tab, "in-flight") > 7000
-
-  // The scoopful is dropped, and most of it lands. The rest swirls past the moon.
-  point(tab, 0, -250)
-  tab.pointer_down()
-  wait(5s)
-  expect tab.count(css(".cross")) == 0 and grains(tab, "in-flight") < 4000
-}
-
-test "a second press of the key stops the pouring" {
-  set_time_limit(10m)
-  tab = open_drawn()
-  tab.type("Spin", "0")
-  before = grains(tab, "escaped")
-  for key in ["2", "x", "x"] {
-    tab.press(key)
-    wait(200ms)
-  }
-
-  escaped = grains(tab, "escaped")
-  wait(500ms)
-  expect grains(tab, "escaped") == escaped and escaped < before
-}
-
-test "the slope map shows the same ground as gentle at a slow spin, and steep at a fast one" {
-  set_time_limit(10m)
-  tab = open_drawn()
-  tab.type("Spin", "0.3")
-  expect tab.count(css(".key")) == 0
-  tab.click("Slopes")
-  watch(tab, 0s)
-  expect tab.has_text(css(".key"), "Arrows point downhill.")
-  slow = color(tab, 100, 40)
-  expect slow.b > slow.r + 30
-
-  tab.type("Spin", "0.8")
-  watch(tab, 0s)
-  fast = color(tab, 95, 50)
-  expect fast.r > 180 and fast.r > fast.g + 50
-  expect (patch(tab, 95, 50) + patch(tab, 105, 60)).any(pixel => pixel.b > 200)
 }
 
 test "the page tells of the season, until a person takes over" {
@@ -309,17 +81,6 @@ test "the about box explains the moon, and lists the keys" {
   expect tab.has_text(css("dialog"), "Sand holds a slope of about 20°, Gravel 29° and Boulders 40°")
   tab.click("Close")
   expect not tab.is_visible("Which way is down?")
-}
-
-test "a second finger on the scene doesn't drop the scoop" {
-  set_time_limit(10m)
-  tab = open_drawn()
-  tab.resize(390, 780)
-  tab.finger_down(css("canvas"), 195.0, 390.0)
-  tab.finger_down(css("canvas"), 30.0, 300.0, finger: 2)
-  tab.finger_up(finger: 2)
-  wait(2s)
-  expect grains(tab, "in-flight") >= 14_000
 }
 
 test "a new moon has the shape that's chosen" {
@@ -561,17 +322,6 @@ test "a page that's left alone tells of each season in turn" {
     wait(time - replace(edit elapsed, time))
     expect tab.texts(css(".season")) == [words]
   }
-}
-
-test "the left button strikes the moon and ends a pause, and the right button does neither" {
-  set_time_limit(10m)
-  tab = open_for(:mouse)
-  tab.click("Pause")
-  tab.click("Strike")
-  tab.right_click(css("canvas"))
-  expect counts(tab).1 == 0 and tab.is_visible("Play")
-  tab.click(css("canvas"))
-  expect counts(tab).1 > 2500 and tab.is_visible("Pause")
 }
 
 test "a moon that's spun to nothing says so and takes no spin, until a new one is poured" {

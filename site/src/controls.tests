@@ -1,7 +1,9 @@
 import test_tabs { BrowserTab, css, wait }
 import ./dice { Dice }
 import ./moon_file
-import ./page_helpers { Pointer, choose_moon, chosen_ground, day, open_for }
+import ./page_helpers {
+  Pointer, choose_moon, chosen_ground, day, is_gold, open_drawn, open_for, patch, point, watch,
+}
 import ./reading { day_length }
 
 with test_tabs
@@ -213,4 +215,27 @@ test "Undo takes back a change of ground, and leaves the tool, Slopes and Pause 
   expect chosen_ground(tab) == "Gravel"
   expect tab.is_checked("Slopes") and tab.attribute("Pour", "aria-pressed") == "true"
   expect tab.is_visible("Play")
+}
+
+test "the slider, a drag around the moon and the arrow keys all change its day" {
+  set_time_limit(10m)
+  tab = open_drawn()
+  tab.type("Spin", "0")
+  watch(tab, 4s)
+  expect day(tab) == "endless"
+
+  // A quarter of a circle gives 0.05 radians a second.
+  point(tab, 0, -250)
+  tab.pointer_down()
+  point(tab, 250, 0)
+  watch(tab, 0s)
+  expect patch(tab, 250, 0).any(is_gold)
+  tab.pointer_up()
+  watch(tab, 0s)
+  expect day(tab).starts_with("34 h") and tab.value("Spin") == "0.05"
+  expect not patch(tab, 250, 0).any(is_gold)
+
+  tab.press("left")
+  watch(tab, 0s)
+  expect tab.value("Spin") == "0.03"
 }

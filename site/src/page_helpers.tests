@@ -7,12 +7,18 @@ pub fn grains(tab: BrowserTab, kind: Str) -> Int {
 
 pub fn day(tab: BrowserTab) -> Text { tab.texts(css(".day dd"))[0] }
 
-// The page has a GPU, but draws nothing yet, and no time has passed.
-fn open_page(width: Int, height: Int, has_touch: Bool = false, browser: Str = "tab") -> BrowserTab {
+// The page, with a GPU. Its backdrop is painted only as it opens, so is black unless `is_drawn`.
+fn open_page(
+  width: Int,
+  height: Int,
+  is_drawn: Bool = false,
+  has_touch: Bool = false,
+  browser: Str = "tab",
+) -> BrowserTab {
   tab = open_blank_tab(browser)
   if has_touch { tab.add_touch_screen() }
   tab.add_gpu()
-  tab.set_gpu_drawing(false)
+  tab.set_gpu_drawing(is_drawn)
   tab.resize(width, height)
   tab.set_frame_rate(15)
   tab.visit("/")
@@ -29,7 +35,7 @@ pub fn open_undrawn(browser: Str = "tab") -> BrowserTab {
 // For tests that look at pixels. In this window a cell starts five pixels wide, and the helpers
 // below give places in pixels from the moon's center.
 pub fn open_drawn() -> BrowserTab {
-  tab = open_page(1000, 560)
+  tab = open_page(1000, 560, is_drawn: true)
   watch(tab, 100ms)
   tab
 }
@@ -59,6 +65,9 @@ pub fn color(tab: BrowserTab, x: Int, y: Int) -> TestColor {
     b: pixels.sum(pixel => pixel.b) / pixels.size,
   }
 }
+
+// The color of the guides.
+pub fn is_gold(pixel: TestColor) -> Bool { pixel.r > 110 and pixel.r > pixel.b + 40 }
 
 pub fn point(tab: BrowserTab, x: Int, y: Int) {
   tab.point_at(css("canvas"), F64(500 + x), F64(280 + y))
@@ -136,4 +145,15 @@ pub fn Pointer.click(self, tab: BrowserTab, at: Vec2) {
 pub fn middle_of(tab: BrowserTab, target: Str) -> Vec2 {
   box = tab.bounding_box(target)
   vec2(box.x + box.width / 2.0, box.y + box.height / 2.0)
+}
+
+pub fn show_shelf(tab: BrowserTab) {
+  tab.press("k")
+  wait(200ms)
+}
+
+pub fn choose_file(tab: BrowserTab, name: Str, contents: [u8]) {
+  tab.add_file(name, "application/octet-stream", contents)
+  tab.type(css("input[type=file]"), name)
+  wait(200ms)
 }

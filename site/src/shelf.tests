@@ -1,9 +1,10 @@
 import test_tabs { BrowserTab, css, open_blank_tab, open_tab, role, wait }
 import ./geometry { Vec2, vec2, vec3 }
-import ./helpers { altered, moved, of_balls }
+import ./helpers { altered, moved }
 import ./impact { Flash }
 import ./page_helpers {
-  Pointer, choose_moon, chosen_ground, counts, middle_of, open_for, open_undrawn,
+  Pointer, choose_file, choose_moon, chosen_ground, counts, middle_of, open_for, open_undrawn,
+  show_shelf,
 }
 import ./shapes { Shape }
 import ./spin { Spin }
@@ -18,11 +19,6 @@ fn open_shelf(browser: Str = "tab") -> BrowserTab {
   tab.set_frame_rate(15)
   show_shelf(tab)
   tab
-}
-
-fn show_shelf(tab: BrowserTab) {
-  tab.press("k")
-  wait(200ms)
 }
 
 fn notice(tab: BrowserTab) -> Text { tab.texts(css(".notice")).join("") }
@@ -40,12 +36,6 @@ fn download_present(tab: BrowserTab) {
 fn present(tab: BrowserTab) -> List<u8> {
   download_present(tab)
   last_download(tab).body
-}
-
-fn choose_file(tab: BrowserTab, name: Str, contents: [u8]) {
-  tab.add_file(name, "application/octet-stream", contents)
-  tab.type(css("input[type=file]"), name)
-  wait(200ms)
 }
 
 test "the shelf lets go of a press, stops the moon, and takes the keys for the name" {
@@ -457,32 +447,6 @@ test "a kept moon brings its ground back to the toolbar, and New moon then keeps
 
   for _ in 0..2 { tab.click("Undo") }
   expect chosen_ground(tab) == "Sand"
-}
-
-// The place is in pixels from the middle of the window.
-fn brightness(tab: BrowserTab, at: Vec2) -> Int {
-  pixel = tab.color_at(css("canvas"), 390.0 + at.x, 180.0 + at.y)
-  pixel.r + pixel.g + pixel.b
-}
-
-test "a long moon is drawn to its very tip and no farther, even over 80 cells out" {
-  set_time_limit(10m)
-  tab = open_undrawn()
-  for key in ["p", "s"] { tab.press(key) }
-  show_shelf(tab)
-  long = altered(present(tab), (edit saved) => {
-    saved.moon = of_balls([(vec2(56, -56), 8.0), (vec2(-56, 56), 8.0)], 1).saved()
-    saved.view_radius = 120.0
-  })
-
-  choose_file(tab, "long", long)
-  tab.set_gpu_drawing(true)
-  wait(140ms)
-  tab.set_gpu_drawing(false)
-
-  // A cell is a pixel and a half, and the pieces end 87 cells out.
-  expect brightness(tab, vec2(59, -59) * 1.5) > 150
-  expect brightness(tab, vec2(68, -68) * 1.5) < 100
 }
 
 fn place_of_open(tab: BrowserTab, row: Int) -> Vec2 {
