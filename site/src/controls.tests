@@ -1,241 +1,41 @@
-import test_tabs { BrowserTab, css, wait }
-import ./dice { Dice }
-import ./moon_file
-import ./page_helpers {
-  Pointer, choose_moon, chosen_ground, day, is_gold, open_drawn, open_for, patch, point, watch,
-}
-import ./reading { day_length }
+// The rest of the toolbar. undo.tests, ground_choice.tests and slider.tests have their own parts.
+import test_tabs { css, wait }
+import ./page_helpers { color, grains, open_drawn, watch }
 
 with test_tabs
 
-// Where the thumb's middle is for this spin. The thumb is 16 pixels wide.
-fn place_on_slider(tab: BrowserTab, rate: F64) -> Vec2 {
-  box = tab.bounding_box(css(".spin input"))
-  vec2(box.x + 8.0 + (box.width - 16.0) * (rate + 0.9) / 1.8, box.y + box.height / 2.0)
-}
-
-// The thumb and the day, once the page has caught up.
-fn spin_shown(tab: BrowserTab) -> (Text, Text) {
-  wait(140ms)
-  (tab.value("Spin"), day(tab))
-}
-
-fn paused_ball(pointer: Pointer) -> BrowserTab {
-  tab = open_for(pointer)
-  tab.press("p")
-  choose_moon(tab, "Ball")
-  wait(2s)
-  tab
-}
-
-test "the thumb goes with a drag to 0 and back, and to a press on the track" {
-  set_time_limit(10m)
-  pointer = each(Pointer.all)
-  tab = paused_ball(pointer)
-  pointer.press(tab, place_on_slider(tab, 0.52))
-  pointer.move(tab, place_on_slider(tab, 0.0))
-  expect spin_shown(tab) == ("0", "endless")
-  pointer.move(tab, place_on_slider(tab, 0.52))
-  pointer.lift(tab)
-  expect spin_shown(tab) == ("0.52", "3 h 21 min")
-
-  pointer.press(tab, place_on_slider(tab, -0.5))
-  expect spin_shown(tab) == ("-0.5", "3 h 29 min")
-}
-
-test "a thumb that's dragged just past 0 and back leaves the moon still" {
-  set_time_limit(10m)
-  pointer = each(Pointer.all)
-  tab = paused_ball(pointer)
-  pointer.press(tab, place_on_slider(tab, 0.52))
-  for rate in [0.0, -0.02, 0.0] {
-    pointer.move(tab, place_on_slider(tab, rate))
-    wait(140ms)
-  }
-
-  pointer.lift(tab)
-  expect spin_shown(tab) == ("0", "endless")
-}
-
-test "in any drag, the thumb is under the pointer, and the spin is the one where it's let go" {
-  set_time_limit(20m)
-  (pointer, is_playing) = (each(Pointer.all), each(false, true))
-  tab = paused_ball(pointer)
-  var dice = Dice(u16(Int(pointer)) * 2 + if is_playing { 1 } else { 0 })
-
-  // With so few places, a drag often comes back to one. At the ends, a moon soon slows itself.
-  rates = [-0.9, 0.0, 0.52, 0.9]
-  for _ in 0..5 {
-    if is_playing { tab.press("p") }
-    var rate = rates[dice.below(rates.size)]
-    pointer.press(tab, place_on_slider(tab, rate))
-    for _ in 0..dice.below(4) {
-      wait([0s, 70ms, 200ms][dice.below(3)])
-      rate = rates[dice.below(rates.size)]
-      pointer.move(tab, place_on_slider(tab, rate))
-      expect tab.value("Spin").to_float() == rate
-    }
-
-    wait([0s, 600ms][dice.below(2)])
-    expect tab.value("Spin").to_float() == rate
-    pointer.lift(tab)
-    if is_playing { tab.press("p") }
-    (thumb_text, day_text) = spin_shown(tab)
-    expect thumb_text.to_float() == rate and day_text == day_length(rate)
-  }
-}
-
-test "a thumb that's held while the moon slows is one step of Undo, and then follows the moon" {
-  set_time_limit(10m)
-  tab = paused_ball(:mouse)
-  tab.press("p")
-  Pointer.mouse.press(tab, place_on_slider(tab, 0.7))
-
-  // It's let go over the scene, past the slider's end.
-  Pointer.mouse.move(tab, vec2(1200, 400))
-  wait(2s)
-  expect tab.value("Spin") == "0.9" and day(tab) != "1 h 56 min"
-  Pointer.mouse.lift(tab)
-  wait(1s)
-  expect 0.7 < (tab.value("Spin").to_float() else 0.0) < 0.9
-  tab.press("p")
-  tab.click("Undo")
-  expect spin_shown(tab) == ("0.52", "3 h 21 min")
-}
-
-fn hint_shown(tab: BrowserTab) -> Text { tab.texts(css(".hint"))[0] }
-
-// Presses Pour on the middle of a slow ball, and moves 50 cells to the right.
-fn pouring_into_orbit() -> BrowserTab {
-  tab = open_for(:mouse)
-  for key in ["p", "2", "k"] { tab.press(key) }
-  tab.add_file("ball", "application/octet-stream", moon_file.write(World(:ball, 1)))
-  tab.type(css("input[type=file]"), "ball")
-  wait(200ms)
-  tab.type("Spin", "0.2")
-  Pointer.mouse.press(tab, middle)
-  Pointer.mouse.move(tab, in_orbit)
-  tab
-}
-
-const middle = vec2(640, 360)
-const in_orbit = vec2(640.0 + 50.0 * 360.0 / 56.0, 360)
-
-test "in 40 seconds of pouring into a full sky, the hint never changes twice within a second" {
-  set_time_limit(20m)
-  tab = pouring_into_orbit()
-  var last = hint_shown(tab), changed_at = 0s
-  for tick in 1..=400 {
-    wait(100ms)
-    (shown, time) = (hint_shown(tab), 100ms * tick)
-    if time == 9s { expect shown.starts_with("The sky is full.") }
-    if shown != last {
-      expect time - changed_at >= 1s
-      (last, changed_at) = (shown, time)
-    }
-  }
-
-  Pointer.mouse.lift(tab)
-  wait(100ms)
-  expect not hint_shown(tab).starts_with("The sky is full.")
-}
-
-test "whatever is done during a pour, each wording lasts a second, and a long wait is told of" {
-  set_time_limit(20m)
-  tab = pouring_into_orbit()
-  wait(7s)
-  var dice = Dice(u16(each(0..2))), last = hint_shown(tab), shown_for = 7s
-  for turn in 1..=24 {
-    // The sky is full by now, so the pour waits in orbit, and goes on over the moon.
-    is_long_wait = turn % 8 == 0
-    Pointer.mouse.move(tab, if is_long_wait or dice.roll() < 0.5 { in_orbit } else { middle })
-    if dice.roll() < 0.3 { tab.press("{1 + dice.below(3)}") }
-    for tick in 0..=(if is_long_wait { 11 } else { 1 + dice.below(3) }) {
-      // A key can change the hint at once.
-      gap = if tick == 0 { 0s } else { 100ms }
-      wait(gap)
-      shown_for += gap
-      shown = hint_shown(tab)
-      if shown != last {
-        expect shown_for >= 1s
-        (last, shown_for) = (shown, 0s)
-      }
-    }
-
-    if is_long_wait { expect last.starts_with("The sky is full.") }
-  }
-}
-
-test "the arrow keys stop at the fastest spin, come straight back from it, and are undone as one" {
-  set_time_limit(10m)
-  tab = paused_ball(:mouse)
-  for _ in 0..25 { tab.press("right") }
-  expect spin_shown(tab) == ("0.9", "1 h 56 min")
-  tab.press("left")
-  expect spin_shown(tab) == ("0.88", "1 h 59 min")
-  tab.click("Undo")
-  expect spin_shown(tab) == ("0.52", "3 h 21 min")
-}
-
-test "a thumb that's held as the shelf opens is one step of Undo, and then follows the moon" {
-  set_time_limit(10m)
-  tab = paused_ball(:mouse)
-  Pointer.mouse.press(tab, place_on_slider(tab, 0.0))
-  expect spin_shown(tab) == ("0", "endless")
-  tab.press("k")
-  Pointer.mouse.lift(tab)
-  tab.click("Close")
-  wait(1s)
-  tab.click("Undo")
-  expect spin_shown(tab) == ("0.52", "3 h 21 min")
-}
-
-test "outside a pour, the hint follows each tool at once, even during a pause" {
-  set_time_limit(10m)
-  tab = open_for(:mouse)
-  tab.press("p")
-  for (key, words) in [
-    ("3", "Tap the moon to blast a crater"),
-    ("2", "Hold on the moon to pour"),
-    ("1", "Hold on the moon to scoop it"),
-  ] {
-    tab.press(key)
-    expect hint_shown(tab).starts_with(words)
-    wait(200ms)
-    expect hint_shown(tab).starts_with(words)
-  }
-}
-
-test "Undo takes back a change of ground, and leaves the tool, Slopes and Pause as they are" {
-  set_time_limit(10m)
-  tab = paused_ball(:mouse)
-  for key in ["g", "s", "2"] { tab.press(key) }
-  expect chosen_ground(tab) == "Boulders"
-  tab.press("ctrl+z")
-  expect chosen_ground(tab) == "Gravel"
-  expect tab.is_checked("Slopes") and tab.attribute("Pour", "aria-pressed") == "true"
-  expect tab.is_visible("Play")
-}
-
-test "the slider, a drag around the moon and the arrow keys all change its day" {
+test "a new moon has the shape that's chosen" {
   set_time_limit(10m)
   tab = open_drawn()
-  tab.type("Spin", "0")
-  watch(tab, 4s)
-  expect day(tab) == "endless"
+  expect color(tab, -180, -25).r > 100
+  tab.click("New moon")
+  tab.click("Ball")
+  watch(tab, 0s)
+  expect color(tab, -180, -25).r < 50
+  expect color(tab, -70, -70).r > 100
+}
 
-  // A quarter of a circle gives 0.05 radians a second.
-  point(tab, 0, -250)
-  tab.pointer_down()
-  point(tab, 250, 0)
-  watch(tab, 0s)
-  expect patch(tab, 250, 0).any(is_gold)
-  tab.pointer_up()
-  watch(tab, 0s)
-  expect day(tab).starts_with("34 h") and tab.value("Spin") == "0.05"
-  expect not patch(tab, 250, 0).any(is_gold)
+test "a pause holds the grains still, and play lets them go" {
+  set_time_limit(10m)
+  tab = open_drawn()
+  tab.press("p")
+  tab.type("Spin", "0.8")
+  wait(1s)
+  expect grains(tab, "in-flight") == 0
+  tab.click("Play")
+  wait(1s)
+  expect grains(tab, "in-flight") > 500
+}
 
-  tab.press("left")
-  watch(tab, 0s)
-  expect tab.value("Spin") == "0.03"
+test "the about box explains the moon, and lists the keys" {
+  set_time_limit(10m)
+  tab = open_drawn()
+  tab.click("About")
+  expect tab.is_visible("Which way is down?") and tab.is_visible("Pause or play")
+  expect tab.has_text(css("dl.shortcuts"), "Undo")
+  expect tab.has_text(css("dl.shortcuts"), "Open the shelf")
+  expect tab.has_text(css("dl.shortcuts"), "Choose the next ground") and tab.is_visible("G")
+  expect tab.has_text(css("dialog"), "Sand holds a slope of about 20°, Gravel 29° and Boulders 40°")
+  tab.click("Close")
+  expect not tab.is_visible("Which way is down?")
 }

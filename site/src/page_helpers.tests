@@ -157,3 +157,17 @@ pub fn choose_file(tab: BrowserTab, name: Str, contents: [u8]) {
   tab.type(css("input[type=file]"), name)
   wait(200ms)
 }
+
+// The thumb and the day, once the page has caught up.
+pub fn spin_shown(tab: BrowserTab) -> (Text, Text) {
+  wait(140ms)
+  (tab.value("Spin"), day(tab))
+}
+
+pub fn paused_ball(pointer: Pointer) -> BrowserTab {
+  tab = open_for(pointer)
+  tab.press("p")
+  choose_moon(tab, "Ball")
+  wait(2s)
+  tab
+}
