@@ -3,7 +3,8 @@ import browser
 import gpu
 import graphics
 import widgets/dialog
-import ./controls { Cross, Toolbar }
+import ./choices
+import ./controls { Toolbar }
 import ./ground { GroundKind }
 import ./hand { Hand }
 import ./history { History }
@@ -12,8 +13,10 @@ import ./kept
 import ./moon { Moon, step_seconds }
 import ./moon_file
 import ./picture/scene { Scene }
+import ./press { Cross }
 import ./reading { Reading }
 import ./readout { Readout }
+import ./requests
 import ./rubble { Rubble }
 import ./shelf { Shelf }
 import ./shield { Shield }
@@ -70,9 +73,7 @@ task play {
   loop {
     now = await Window.next_frame()
     elapsed = (now - replace(edit last_frame, now)) / 1000.0
-    requests = controls.take_requests()
-    was_asked = not requests.is_empty()
-    for (request, asked_at) in take requests { history.obey(request, asked_at) }
+    was_asked = requests.pass_to(edit history)
     controls.show_to_shelf(history.world)
     controls.show_to_hint(history.world)
     @ground_kind = history.world.moon.ground.kind
@@ -82,7 +83,7 @@ task play {
     }
 
     // Steps are all the same length. A hidden tab gets no frames, so the gap is limited.
-    is_still = controls.is_paused or controls.is_shelf_open
+    is_still = choices.is_paused or controls.is_shelf_open
     if not is_still { unspent = min(unspent + elapsed, 4.25 * step_seconds) }
     deadline = Clock.monotonic() + longest_catch_up
     while unspent >= step_seconds {
@@ -91,7 +92,7 @@ task play {
     }
 
     graphics.resize_to_display(canvas)
-    scene.draw(history.world, canvas, controls.shows_slopes)
+    scene.draw(history.world, canvas, choices.shows_slopes)
     if was_asked or now - last_reading >= reading_ms {
       (@latest, @can_undo, last_reading) = (Reading.of(history.world), history.can_undo(), now)
     }
@@ -104,10 +105,10 @@ view Page() {
       role="img"
       aria-label="A small moon of loose rubble, spinning in space. Drag around it to change its spin."
       on.mount={@screen = element}
-      on.pointerdown={controls.press(event)}
-      on.pointermove={controls.move(event)}
-      on.pointerup={controls.release(event)}
-      on.pointercancel={controls.release(event)}
+      on.pointerdown={press.pointer_down(event)}
+      on.pointermove={press.pointer_move(event)}
+      on.pointerup={press.pointer_up(event)}
+      on.pointercancel={press.pointer_up(event)}
     ></canvas>
     <header class="title">
       <h1>"Spinning a Rubble Moon"</h1>
@@ -115,7 +116,7 @@ view Page() {
     </header>
     if @latest is some(latest) and @ground_kind is some(ground_kind) {
       <Cross/>
-      <Readout reading={latest} shows_slopes={controls.shows_slopes}/>
+      <Readout reading={latest} shows_slopes={choices.shows_slopes}/>
       <Toolbar rate={latest.rate} ground_kind={ground_kind} can_undo={@can_undo}/>
     }
     <Shield/>

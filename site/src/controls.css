@@ -29,17 +29,6 @@
   pointer-events: none;
 }
 
-.cross {
-  position: fixed;
-  inset: 0;
-  display: grid;
-  place-content: center;
-  color: var(--gold);
-  font-size: 2rem;
-  filter: drop-shadow(0 0 1px black) drop-shadow(0 0 2px black);
-  pointer-events: none;
-}
-
 /* Where room is short, the tools and the ground shrink, since another row would cover the moon. */
 @media (max-width: 1199px), (max-height: 480px), (pointer: coarse) {
   .tools button { flex-direction: column; gap: 0; height: auto; padding: 0.25rem 0.5rem; font-size: 0.75rem; }

@@ -1,31 +1,20 @@
-// The toolbar and the keys. They leave requests here, which the world takes once a frame.
+// The toolbar and the keys.
 import icons { Icon }
 import widgets/menus
 import widgets/shortcuts
 import widgets/tooltips
 import ./about { About }
+import ./choices
 import ./geometry { Vec2, vec2 }
 import ./ground { GroundKind }
 import ./hand { Tool }
 import ./hint { Hint, Pour }
-import ./history { Request }
+import ./press
+import ./requests { ask, give }
 import ./shapes { Shape }
 import ./shield
 import ./spin
-import ./world { Order, World }
-
-var requests: List<(Request, MonotonicTime)> = []
-var tool = Tool.scoop
-pub var shows_slopes = false
-pub var is_paused = false
-
-// What's pressed on the scene. Any other finger is ignored until this one lifts.
-type Presser = pointer(id: Int) | keyboard
-var presser: Presser? = none
-
-// Where the keyboard uses the tool. It's only there once a key has asked for it.
-var cross: Vec2? = none
-const cross_step = 0.1
+import ./world { World }
 
 // Where a pointer holds the slider's thumb, and since when. Otherwise the thumb follows the moon.
 data HeldThumb { rate: F64, since: MonotonicTime }
@@ -44,65 +33,13 @@ pub var present: World? = none
 // A name is typed at once only after K, since on a phone that would bring up a keyboard.
 pub var was_opened_by_key = false
 
-pub fn take_requests() -> List<(Request, MonotonicTime)> { replace(edit @requests, []) }
-
-fn ask(take request: Request) { @requests.push((request, Clock.monotonic())) }
-fn give(order: Order) { ask(:order(order)) }
-
-fn place_of(event: PointerEvent) -> Vec2 {
-  size = vec2(event.width, event.height)
-  (vec2(event.x, event.y) * 2.0 - size) / max(min(size.x, size.y), 1.0)
-}
-
-fn start_press(by: Presser, at: Vec2) {
-  (@presser, @is_paused) = (by, false)
-  give(:press(at, @tool))
-}
-
-fn end_press(by: Presser) {
-  if @presser != by { return }
-  @presser = none
-  give(:release)
-}
-
-pub fn press(event: PointerEvent) {
-  if event.button != 0 { return }
-  end_press(:keyboard)
-  @cross = none
-  if @presser is none { start_press(:pointer(event.id), place_of(event)) }
-}
-
-pub fn move(event: PointerEvent) {
-  if @presser == Presser.pointer(event.id) { give(:move(place_of(event))) }
-}
-
-pub fn release(event: PointerEvent) { end_press(:pointer(event.id)) }
-
-// One press of the key takes hold and the next lets go, so that nobody has to hold it down while
-// they move the cross. A strike is over at once.
-fn use_tool_at_cross() {
-  if @presser is not none { return end_press(:keyboard) }
-  at = @cross else vec2(0, 0)
-  @cross = at
-  start_press(:keyboard, at)
-  if @tool is :strike { end_press(:keyboard) }
-}
-
-fn move_cross(way: Vec2) {
-  wanted = (@cross else vec2(0, 0)) + way * cross_step
-  to = vec2(wanted.x.clamp(-1.0, 1.0), wanted.y.clamp(-1.0, 1.0))
-  @cross = to
-  if @presser == Presser.keyboard { give(:move(to)) }
-}
-
-// The moon that comes back has no hand on it, so a pointer that's still down has nothing to let go.
 fn undo() {
-  @presser = none
+  press.forget()
   ask(:undo)
 }
 
 fn open_shelf(by_key: Bool) {
-  if @presser is some(by) { end_press(by) }
+  press.let_go()
   @held_thumb = none
   (@is_shelf_open, @was_opened_by_key) = (true, by_key)
 }
@@ -155,13 +92,13 @@ pub fn hear_key(event: KeyEvent) {
   key = @listener.press(event, keys) else return
   match key {
     :choose(chosen) => choose_tool(chosen)
-    :use_tool => if not event.repeat { use_tool_at_cross() }
-    :aim(way) => move_cross(way)
+    :use_tool => if not event.repeat { press.use_tool_at_cross() }
+    :aim(way) => press.move_cross(way)
     :clockwise => give(:nudge_spin(0.02))
     :counterclockwise => give(:nudge_spin(-0.02))
     :next_ground => if not event.repeat { give(:next_ground) }
-    :slopes => @shows_slopes = not @shows_slopes
-    :pause => @is_paused = not @is_paused
+    :slopes => choices.toggle_slopes()
+    :pause => choices.toggle_pause()
     :undo => undo()
     :shelf => open_shelf(by_key: true)
   }
@@ -175,24 +112,16 @@ pub fn show_to_hint(world: World) {
 }
 
 fn choose_tool(chosen: Tool) {
-  @tool = chosen
+  choices.set_tool(chosen)
   update_hint()
 }
 
 fn update_hint() {
-  @shown_hint.update(@tool, @has_gravel, @pour, Clock.monotonic())
-}
-
-pub view Cross() {
-  at = @cross else return
-
-  <div class="cross" style.translate="{at.x * 50.0}vmin {at.y * 50.0}vmin">
-    <Icon name={icons.crosshair}/>
-  </div>
+  @shown_hint.update(choices.tool, @has_gravel, @pour, Clock.monotonic())
 }
 
 view ToolButton(choice: Tool, children: view()) {
-  <button aria-pressed={@tool == choice} on.click={choose_tool(choice)}>children()</button>
+  <button aria-pressed={choices.tool == choice} on.click={choose_tool(choice)}>children()</button>
 }
 
 view GroundChoice(chosen: GroundKind) {
@@ -204,7 +133,7 @@ view GroundChoice(chosen: GroundKind) {
         <button
           aria-pressed={kind == chosen}
           on.click={give(:set_ground(kind))}
-          on.pointerdown={if @presser is some(:pointer(_)) { give(:set_ground(kind)) }}
+          on.pointerdown={if press.is_by_pointer { give(:set_ground(kind)) }}
         >
           {kind.label}
         </button>
@@ -224,7 +153,7 @@ fn move_thumb(rate: F64) {
 // the time of the last move, so that Undo takes back the two together.
 fn let_go_of_thumb(moon_rate: F64) {
   held = @held_thumb.take() else return
-  if held.rate != moon_rate { @requests.push((:order(:set_spin(held.rate)), held.since)) }
+  if held.rate != moon_rate { ask(:order(:set_spin(held.rate)), asked_at: held.since) }
 }
 
 view SpinSlider(rate: F64) {
@@ -259,7 +188,13 @@ pub view Toolbar(rate: F64, ground_kind: GroundKind, can_undo: Bool) {
     <GroundChoice chosen={ground_kind}/>
     <SpinSlider rate={rate}/>
     <label class="switch">
-      <input type="checkbox" role="switch" checked={edit @shows_slopes}/>"Slopes"
+      <input
+        type="checkbox"
+        role="switch"
+        checked={choices.shows_slopes}
+        on.change={choices.toggle_slopes()}
+      />
+      "Slopes"
     </label>
     <menus.Menu class="ghost">
       view label() { <Icon name={icons.sparkles}/> "New moon" }
@@ -303,15 +238,10 @@ view ShelfButton() {
 }
 
 view PauseButton() {
-  label = if @is_paused { "Play" } else { "Pause" }
+  label = if choices.is_paused { "Play" } else { "Pause" }
 
-  <button
-    class="ghost icon"
-    aria-label={label}
-    data-tip={label}
-    on.click={@is_paused = not @is_paused}
-  >
-    <Icon name={if @is_paused { icons.play } else { icons.pause }}/>
+  <button class="ghost icon" aria-label={label} data-tip={label} on.click={choices.toggle_pause()}>
+    <Icon name={if choices.is_paused { icons.play } else { icons.pause }}/>
   </button>
 }
 
