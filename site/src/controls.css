@@ -15,7 +15,7 @@
 }
 
 .spin, .switch, .ground { display: flex; align-items: center; gap: 0.6rem; margin: 0 0.5rem; }
-.spin input { width: 10rem; touch-action: none; }
+.spin :global(input) { width: 10rem; touch-action: none; }
 .icons { display: flex; gap: 0.25rem; }
 
 .hint {
@@ -36,13 +36,13 @@
   .ground .segmented { padding: 0; }
   .ground button { flex: auto; height: 2rem; min-height: 0; padding: 0 0.5rem; font-size: inherit; }
   .ground [aria-pressed=true] { box-shadow: inset 0 0 0 1px var(--gold); color: var(--gold); }
-  .spin input { width: 7rem; }
+  .spin :global(input) { width: 7rem; }
 }
 
 /* On an upright phone, the hint has to stay below the circle that the moon turns in. */
 @media (max-width: 480px) {
   .toolbar { bottom: 0.5rem; column-gap: 0.25rem; }
-  .spin input { width: min(10rem, 38vw); }
+  .spin :global(input) { width: min(10rem, 38vw); }
   .icons { gap: 0; }
   .hint { margin-bottom: 0.25rem; font-size: 0.75rem; line-height: 1.2; }
 }
@@ -62,6 +62,6 @@
   .tools button { flex: 1; padding-inline: 0; }
   .ground button { padding: 0; }
   .spin, .switch { gap: 0.4rem; min-height: 2rem; margin: 0; padding-inline: 0.25rem; }
-  .spin input { flex: 1; width: 0; }
+  .spin :global(input) { flex: 1; width: 0; }
   .hint { margin-bottom: 0.25rem; font-size: 0.75rem; line-height: 1.2; }
 }

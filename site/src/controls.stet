@@ -13,12 +13,8 @@ import ./press
 import ./requests { ask, give }
 import ./shapes { Shape }
 import ./shield
-import ./spin
+import ./slider { SpinSlider }
 import ./world { World }
-
-// Where a pointer holds the slider's thumb, and since when. Otherwise the thumb follows the moon.
-data HeldThumb { rate: F64, since: MonotonicTime }
-var held_thumb: HeldThumb? = none
 
 // The hint, and what the latest frame told it of the world.
 var shown_hint = Hint()
@@ -40,7 +36,7 @@ fn undo() {
 
 fn open_shelf(by_key: Bool) {
   press.let_go()
-  @held_thumb = none
+  slider.forget_thumb()
   (@is_shelf_open, @was_opened_by_key) = (true, by_key)
 }
 
@@ -142,39 +138,6 @@ view GroundChoice(chosen: GroundKind) {
   </div>
 }
 
-fn hold_thumb(rate: F64) { @held_thumb = HeldThumb { rate, since: Clock.monotonic() } }
-
-fn move_thumb(rate: F64) {
-  if @held_thumb is not none { hold_thumb(rate) }
-  give(:set_spin(rate))
-}
-
-// The moon's spin can drift while the thumb is held still, so letting go sets it again. That has
-// the time of the last move, so that Undo takes back the two together.
-fn let_go_of_thumb(moon_rate: F64) {
-  held = @held_thumb.take() else return
-  if held.rate != moon_rate { ask(:order(:set_spin(held.rate)), asked_at: held.since) }
-}
-
-view SpinSlider(rate: F64) {
-  thumb = @held_thumb?.rate else rate
-
-  <label class="spin">
-    "Spin"
-    <input
-      type="range"
-      min={-spin.fastest}
-      max={spin.fastest}
-      step="0.01"
-      value={thumb}
-      on.pointerdown={if event.button == 0 { hold_thumb(rate) }}
-      on.input={move_thumb(value)}
-      on.pointerup={let_go_of_thumb(rate)}
-      on.pointercancel={let_go_of_thumb(rate)}
-    />
-  </label>
-}
-
 pub view Toolbar(rate: F64, ground_kind: GroundKind, can_undo: Bool) {
   <div class="toolbar">
     <p class="hint">
@@ -186,7 +149,7 @@ pub view Toolbar(rate: F64, ground_kind: GroundKind, can_undo: Bool) {
       <ToolButton choice={:strike}><Icon name={icons.zap}/>"Strike"</ToolButton>
     </div>
     <GroundChoice chosen={ground_kind}/>
-    <SpinSlider rate={rate}/>
+    <SpinSlider class="spin" rate={rate}/>
     <label class="switch">
       <input
         type="checkbox"
