@@ -7,6 +7,7 @@ import ./choices
 import ./controls { Toolbar }
 import ./ground { GroundKind }
 import ./hand { Hand }
+import ./hint
 import ./history { History }
 import ./impact
 import ./kept
@@ -74,8 +75,8 @@ task play {
     now = await Window.next_frame()
     elapsed = (now - replace(edit last_frame, now)) / 1000.0
     was_asked = requests.pass_to(edit history)
-    controls.show_to_shelf(history.world)
-    controls.show_to_hint(history.world)
+    shelf.follow(history.world)
+    hint.follow(history.world)
     @ground_kind = history.world.moon.ground.kind
     if @has_gpu != true {
       scene = Scene()
@@ -83,7 +84,7 @@ task play {
     }
 
     // Steps are all the same length. A hidden tab gets no frames, so the gap is limited.
-    is_still = choices.is_paused or controls.is_shelf_open
+    is_still = choices.is_paused or shelf.is_open
     if not is_still { unspent = min(unspent + elapsed, 4.25 * step_seconds) }
     deadline = Clock.monotonic() + longest_catch_up
     while unspent >= step_seconds {
@@ -120,7 +121,7 @@ view Page() {
       <Toolbar rate={latest.rate} ground_kind={ground_kind} can_undo={@can_undo}/>
     }
     <Shield/>
-    if controls.is_shelf_open { <Shelf/> }
+    if shelf.is_open { <Shelf/> }
     if @has_gpu == false {
       <p class="no-gpu">"This page needs a browser with WebGPU."</p>
     }

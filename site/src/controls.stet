@@ -8,48 +8,24 @@ import ./choices
 import ./geometry { Vec2, vec2 }
 import ./ground { GroundKind }
 import ./hand { Tool }
-import ./hint { Hint, Pour }
+import ./hint { HintText }
 import ./press
 import ./requests { ask, give }
 import ./shapes { Shape }
+import ./shelf
 import ./shield
 import ./slider { SpinSlider }
-import ./world { World }
 
-// The hint, and what the latest frame told it of the world.
-var shown_hint = Hint()
-var has_gravel = true
-var pour = Pour.not_pouring
+fn choose_tool(chosen: Tool) {
+  choices.set_tool(chosen)
+  hint.refresh()
+}
 
-// While the shelf is open, the moon stands still. `present` is a copy of it, from the next frame
-// on.
-pub var is_shelf_open = false
-pub var present: World? = none
-
-// A name is typed at once only after K, since on a phone that would bring up a keyboard.
-pub var was_opened_by_key = false
+fn start_over(shape: Shape) { give(:start_over(shape, u16(Random.below(1000)))) }
 
 fn undo() {
   press.forget()
   ask(:undo)
-}
-
-fn open_shelf(by_key: Bool) {
-  press.let_go()
-  slider.forget_thumb()
-  (@is_shelf_open, @was_opened_by_key) = (true, by_key)
-}
-
-pub fn close_shelf() { (@is_shelf_open, @present) = (false, none) }
-
-// The page calls this once it has passed on every request, so any press is over.
-pub fn show_to_shelf(world: World) {
-  if @is_shelf_open and @present is none { @present = world }
-}
-
-pub fn open_moon(take kept: World) {
-  close_shelf()
-  ask(:open(kept))
 }
 
 type Key =
@@ -96,24 +72,8 @@ pub fn hear_key(event: KeyEvent) {
     :slopes => choices.toggle_slopes()
     :pause => choices.toggle_pause()
     :undo => undo()
-    :shelf => open_shelf(by_key: true)
+    :shelf => shelf.open(by_key: true)
   }
-}
-
-fn start_over(shape: Shape) { give(:start_over(shape, u16(Random.below(1000)))) }
-
-pub fn show_to_hint(world: World) {
-  (@has_gravel, @pour) = (world.moon.rubble.escaped > 0, Pour.of(world))
-  update_hint()
-}
-
-fn choose_tool(chosen: Tool) {
-  choices.set_tool(chosen)
-  update_hint()
-}
-
-fn update_hint() {
-  @shown_hint.update(choices.tool, @has_gravel, @pour, Clock.monotonic())
 }
 
 view ToolButton(choice: Tool, children: view()) {
@@ -140,9 +100,7 @@ view GroundChoice(chosen: GroundKind) {
 
 pub view Toolbar(rate: F64, ground_kind: GroundKind, can_undo: Bool) {
   <div class="toolbar">
-    <p class="hint">
-      {@shown_hint.wording.words}<br/>"Drag around it to change its spin."
-    </p>
+    <HintText class="hint"/>
     <div class="segmented tools" role="group" aria-label="Tool">
       <ToolButton choice={:scoop}><Icon name={icons.shovel}/>"Scoop"</ToolButton>
       <ToolButton choice={:pour}><Icon name={icons.mountain}/>"Pour"</ToolButton>
@@ -194,7 +152,7 @@ view ShelfButton() {
     class="ghost icon"
     aria-label="Shelf"
     data-tip="Shelf"
-    on.click={open_shelf(by_key: false)}
+    on.click={shelf.open(by_key: false)}
   >
     <Icon name={icons.library}/>
   </button>

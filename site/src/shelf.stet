@@ -4,14 +4,44 @@ import icons { Icon }
 import storage
 import uploads
 import widgets/dialog
-import ./controls
 import ./kept { Kept }
 import ./moon { Moon }
 import ./moon_file { Refusal }
 import ./portrait
+import ./press
 import ./reading { day_length }
+import ./requests
 import ./shield
+import ./slider
 import ./world { World }
+
+// While the shelf is open, the moon stands still. `present_world` is a copy of it, from the next
+// frame on.
+pub var is_open = false
+var present_world: World? = none
+
+// A name is typed at once only after K, since on a phone that would bring up a keyboard.
+var was_opened_by_key = false
+
+pub fn open(by_key: Bool) {
+  press.let_go()
+  slider.forget_thumb()
+  (@is_open, @was_opened_by_key) = (true, by_key)
+}
+
+fn close() { (@is_open, @present_world) = (false, none) }
+
+// The page calls this once it has passed on every request, so any press is over.
+pub fn follow(world: World) {
+  if @is_open and @present_world is none { @present_world = world }
+}
+
+// A file takes a while to read, and closing the shelf meanwhile calls it off.
+fn bring_back(take world: World) {
+  if not @is_open { return }
+  close()
+  requests.ask(:open(world))
+}
 
 // What the shelf shows of a kept moon.
 data Label { on_moon: Int, rate: F64, pixels: List<u8> }
@@ -64,13 +94,13 @@ pub view Shelf() {
   // This is none if the name is too long, or the shelf has closed.
   fn present_file() -> File? {
     @notice = ""
-    await until controls.present is not none or not controls.is_shelf_open
+    await until @present_world is not none or not @is_open
     file_name = moon_file.name_for(@name) else {
       @notice = "A name can have up to {moon_file.longest_name} characters."
       return none
     }
 
-    Files.from_bytes(file_name, "application/octet-stream", moon_file.write(try controls.present))
+    Files.from_bytes(file_name, "application/octet-stream", moon_file.write(try @present_world))
   }
 
   action keep() {
@@ -94,7 +124,7 @@ pub view Shelf() {
       return
     }
 
-    if controls.is_shelf_open { controls.open_moon(found) }
+    bring_back(found)
   }
 
   action delete(moon: Kept) {
@@ -135,17 +165,17 @@ pub view Shelf() {
       return
     }
 
-    if controls.is_shelf_open { controls.open_moon(opened) }
+    bring_back(opened)
   }
 
   <dialog.Dialog
     class="shelf"
     aria-label="The shelf"
     on.pointerdown={shield.raise(event)}
-    on.close={controls.close_shelf()}
+    on.close={close()}
   >
     <header>
-      <h2 tabindex="-1" autofocus={not controls.was_opened_by_key}>"The shelf"</h2>
+      <h2 tabindex="-1" autofocus={not @was_opened_by_key}>"The shelf"</h2>
       <uploads.FileButton
         class="ghost"
         multiple={false}
@@ -153,7 +183,7 @@ pub view Shelf() {
       >
         <Icon name={icons.folder_open}/>"Open a file"
       </uploads.FileButton>
-      <button class="ghost icon" aria-label="Close" on.click={controls.close_shelf()}>
+      <button class="ghost icon" aria-label="Close" on.click={close()}>
         <Icon name={icons.x}/>
       </button>
     </header>
@@ -162,7 +192,7 @@ pub view Shelf() {
         aria-label="Name"
         placeholder="Name this moon"
         autocomplete="off"
-        autofocus={controls.was_opened_by_key}
+        autofocus={@was_opened_by_key}
         value={edit @name}
       />
       <button class="primary">"Keep"</button>
