@@ -1,4 +1,4 @@
-// The page: it passes orders to the world, steps it 60 times a second, and draws it on each frame.
+// The page: on each frame it passes requests to the world, steps it, draws it and reads it out.
 import browser
 import gpu
 import graphics
@@ -11,8 +11,9 @@ import ./hint
 import ./history { History }
 import ./impact
 import ./kept
-import ./moon { Moon, step_seconds }
+import ./moon { Moon }
 import ./moon_file
+import ./pace { Pace }
 import ./picture/scene { Scene }
 import ./press { Cross }
 import ./reading { Reading }
@@ -37,16 +38,14 @@ claim never uses Rubble.lose except [Moon.fly, Moon.thin_the_sky]
 claim never uses Storage.set except [kept.add, kept.delete]
 claim before kept.delete(_) { dialog.confirm returned true }
 
-// Numbers that changed at every frame would be no easier to read, and would cost a layout each.
-const reading_ms = 60.0
-
-// A file can make steps far slower than play does, and the page still has to hear Undo.
-const longest_catch_up = 250ms
-
 var screen: HTMLCanvasElement? = none
 var has_gpu: Bool? = none
+
+// Numbers that changed at every frame would be no easier to read, and would cost a layout each.
+const reading_ms = 60.0
 var latest: Reading? = none
 var can_undo = false
+var last_read_at = -F64.infinity()
 
 // The toolbar keeps no choice of its own, so it can't show one ground while the moon has another.
 var ground_kind: GroundKind? = none
@@ -68,35 +67,36 @@ task find_gpu {
 task play {
   run while @screen is some(canvas)
 
-  var history = History(World(:potato, 1)), scene = Scene()
-  var last_frame = await Window.next_frame(), unspent = step_seconds / 4.0
-  var last_reading = last_frame - reading_ms
+  var history = History(World(:potato, 1)), pace = Pace(), scene = Scene()
+  var last_frame = await Window.next_frame()
   loop {
     now = await Window.next_frame()
     elapsed = (now - replace(edit last_frame, now)) / 1000.0
     was_asked = requests.pass_to(edit history)
-    shelf.follow(history.world)
-    hint.follow(history.world)
-    @ground_kind = history.world.moon.ground.kind
+    update_controls(history.world)
     if @has_gpu != true {
       scene = Scene()
       continue
     }
 
-    // Steps are all the same length. A hidden tab gets no frames, so the gap is limited.
-    is_still = choices.is_paused or shelf.is_open
-    if not is_still { unspent = min(unspent + elapsed, 4.25 * step_seconds) }
-    deadline = Clock.monotonic() + longest_catch_up
-    while unspent >= step_seconds {
-      history.step()
-      unspent = if Clock.monotonic() < deadline { unspent - step_seconds } else { 0.0 }
-    }
-
+    if not (choices.is_paused or shelf.is_open) { pace.catch_up(elapsed, () => history.step()) }
     graphics.resize_to_display(canvas)
     scene.draw(history.world, canvas, choices.shows_slopes)
-    if was_asked or now - last_reading >= reading_ms {
-      (@latest, @can_undo, last_reading) = (Reading.of(history.world), history.can_undo(), now)
-    }
+    update_reading(history, now, was_asked)
+  }
+}
+
+// These follow the world on every frame, even while there's no GPU.
+fn update_controls(world: World) {
+  shelf.follow(world)
+  hint.follow(world)
+  @ground_kind = world.moon.ground.kind
+}
+
+// What a person has asked for shows at once. `now` is the frame's time, in milliseconds.
+fn update_reading(history: History, now: F64, was_asked: Bool) {
+  if was_asked or now - @last_read_at >= reading_ms {
+    (@latest, @can_undo, @last_read_at) = (Reading.of(history.world), history.can_undo(), now)
   }
 }
 
