@@ -10,6 +10,3 @@ pub fn vec3(x: F64, y: F64, z: F64) -> Vec3 { Vec3 { x, y, z } }
 
 // The vector of length 1 that's this many radians clockwise from the x axis.
 pub fn direction(angle: F64) -> Vec2 { vec2(angle.cos(), angle.sin()) }
-
-// No play comes near this number, so it's a file's limit for those that have none of their own.
-pub const vast = 1e9

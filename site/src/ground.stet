@@ -1,7 +1,8 @@
 // The state of the surface: how weathered each pile's top is, and how well it grips.
 import bytes { Bytes }
 import shading
-import ./geometry { Vec2, vast, vec2 }
+import ./file_limits { vast }
+import ./geometry { Vec2, vec2 }
 import ./grid { Cell, Heading }
 import ./slope { Grip }
 

@@ -21,8 +21,9 @@ const fastest_fling = 24.0
 const digging_rate = 130
 const pouring_rate = 45
 
-// Pouring into orbit waits while this many grains are in flight.
-const full_sky = 20_000
+// Pouring into orbit waits while this many grains of any kind are in flight. That's what bounds the
+// poured ones, since the sky's other limit, `most_unpoured` in moon.stet, leaves them out.
+const pouring_waits_at = 20_000
 
 // A pointer that's pressed. `scooped` is how many grains it holds.
 pub type Hand {
@@ -149,7 +150,7 @@ fn Hand.pour(self, edit body: Moon) {
 // How many grains it may pour in the next step.
 fn Hand.room_to_pour(self, body: Moon) -> Int {
   if not @is_clear_of(body) { return pouring_rate }
-  (full_sky - body.rubble.flying.size).clamp(0, pouring_rate)
+  (pouring_waits_at - body.rubble.flying.size).clamp(0, pouring_rate)
 }
 
 // A few grains land or escape in most steps, so a pour that only replaces those is waiting too.

@@ -1,6 +1,7 @@
 // A strike by something small and fast. It adds no grain of its own, but blasts a crater's worth
 // into flight, and shakes the whole moon.
-import ./geometry { Vec2, Vec3, vast }
+import ./file_limits { vast }
+import ./geometry { Vec2, Vec3 }
 import ./moon { Moon }
 
 // The light of a strike. `age` is in seconds.

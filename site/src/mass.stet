@@ -1,5 +1,6 @@
 // Where the moon's mass is, which decides the axis that it spins about and how hard it is to turn.
-import ./geometry { Vec2, vast, vec2 }
+import ./file_limits { vast }
+import ./geometry { Vec2, vec2 }
 import ./grid { Cell }
 import ./rubble
 import ./slope { grains_per_cell }

@@ -17,9 +17,10 @@ import ./swarm { Grain }
 pub const steps_per_second = 60
 pub const step_seconds = 1.0 / F64(steps_per_second)
 
-// A browser has to move every flying grain in each frame, so the sky keeps no more than this many.
-// Poured grains don't count, or pouring would make others vanish.
-const crowded_sky = 30_000
+// A browser has to move every flying grain in each frame, so the sky is thinned to this many.
+// Poured grains don't count, or pouring would make others vanish. The sky's other limit,
+// `pouring_waits_at` in hand.stet, holds those back instead.
+const most_unpoured = 30_000
 
 // The arms begin this many cells past the moon's tips, and need this many grains to cross the view.
 const arms_margin = 10.0
@@ -365,7 +366,7 @@ fn Moon.thin_the_sky(edit self) {
   claim @rubble.flying.poured() == poured
   claim @rubble.flying.size - poured == min(old @rubble.flying.size - poured, 30_000)
 
-  limit = crowded_sky + @rubble.flying.poured()
+  limit = most_unpoured + @rubble.flying.poured()
   excess = @rubble.flying.size - limit
   if excess <= 0 { return }
   near = @mass.reach + arms_margin

@@ -129,7 +129,7 @@ test "a crowded sky is thinned, but not near the moon" {
   }
 
   for _ in 0..20 { moon.step() }
-  expect moon.rubble.flying.size == crowded_sky
+  expect moon.rubble.flying.size == most_unpoured
   expect grains_in(moon.rubble.flying).count(grain => grain.at.x < 50.0) == 6800
 }
 

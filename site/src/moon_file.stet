@@ -1,14 +1,11 @@
 // A whole moon as bytes, for the shelf and for files. Every number keeps all of its bits.
 import bytes
 import unicode
-import ./geometry { vast }
+import ./file_limits { least_view_radius, most_bytes, most_view_radius, vast }
 import ./impact
 import ./world { SavedWorld, World }
 
 const first_line = "Rubble moon\n"
-
-// With every grain in flight, a file has under 12 million bytes.
-pub const largest = 16_000_000
 
 pub table Refusal | words: Str {
   too_large       | "It's too large to be a moon."
@@ -49,7 +46,7 @@ pub fn write(world: World) -> List<u8> {
 pub fn read(contents: [u8]) -> World fails Refusal {
   claim if succeeds { result.hand is none and result.moon.spin.rate.abs() <= 0.9 }
 
-  if contents.size > largest { fail Refusal.too_large }
+  if contents.size > most_bytes { fail Refusal.too_large }
   rest = contents.strip_prefix(first_line) else fail Refusal.not_a_moon
   saved = bytes.try_decode<SavedWorld>(rest) else fail Refusal.not_whole
   if saved.moon.rubble.piles.any(pile => pile < 0) { fail Refusal.negative_pile }
@@ -83,6 +80,7 @@ fn fault_in(opened: World) -> Refusal? {
 
   if not (body.mass.is_sound() and body.field.is_sound()) { return :bad_gravity }
   if not (opened.year.is_sound() and impact.are_sound(opened.flashes)) { return :bad_scene }
-  if not (0.0 <= opened.time <= vast and 50.0 <= opened.view_radius <= 160.0) { return :bad_scene }
+  if not (0.0 <= opened.time <= vast) { return :bad_scene }
+  if not (least_view_radius <= opened.view_radius <= most_view_radius) { return :bad_scene }
   none
 }

@@ -167,7 +167,7 @@ test "a file is refused for a spin of 5, a grain in no hand, too many strikes or
   })
 
   expect read(shaken) fails Refusal.bad_ground
-  expect read(concat([first_line, List.filled(largest, u8(0))])) fails Refusal.too_large
+  expect read(concat([first_line, List.filled(most_bytes, u8(0))])) fails Refusal.too_large
 }
 
 test "a moon is within the limits after any play, once it's let go" (plays: [Play; 7]) {

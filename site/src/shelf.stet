@@ -4,6 +4,7 @@ import icons { Icon }
 import storage
 import uploads
 import widgets/dialog
+import ./file_limits
 import ./kept { Kept }
 import ./moon { Moon }
 import ./moon_file { Refusal }
@@ -60,7 +61,7 @@ var labels = Map<Text, Label?>()
 // This is none if the browser can't read the file at all.
 fn moon_in(file: File) -> World? fails Refusal {
   // A file can be far larger than the page's memory, and one byte too many is enough to refuse it.
-  moon_file.read(try await Files.read_bytes(Files.slice(file, 0, moon_file.largest + 1)))
+  moon_file.read(try await Files.read_bytes(Files.slice(file, 0, file_limits.most_bytes + 1)))
 }
 
 fn kept_world(moon: Kept) -> World? {

@@ -1,7 +1,8 @@
 // A list of flying grains, packed as plain numbers. In a browser a list of records is scattered
 // through memory, and moving and drawing 20,000 of those took most of a frame.
 import bytes { Bytes }
-import ./geometry { Vec3, vast, vec3 }
+import ./file_limits { vast }
+import ./geometry { Vec3, vec3 }
 
 // A grain in flight. It's placed against the stars, which don't turn, with the moon's center at 0.
 // `look` is a number from 0 to 1 that sets it apart from the others. One in a scoop `is_held`, and
