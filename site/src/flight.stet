@@ -27,14 +27,14 @@ pub fn fall(edit grain: Grain, field: Field, turning: Spin, seconds: F64) {
 }
 
 // The cell whose pile this grain has run into, on either side of the equator.
-pub fn pile_hit(grain: Grain, piles: [Size], heap: Mass, turning: Spin) -> Cell? {
+pub fn pile_hit(grain: Grain, piles: [Size], moon_mass: Mass, turning: Spin) -> Cell? {
   if grain.is_held { return none }
 
   // With little left to land on, grains that meet at the middle clump together and seed a new moon.
-  is_seed = heap.grains < seed_grains and grain.at.length() < seed_radius
-  bound = heap.reach + 1.0
+  is_seed = moon_mass.grains < seed_grains and grain.at.length() < seed_radius
+  bound = moon_mass.reach + 1.0
   if not is_seed and grain.at.xy().length_squared() > bound * bound { return none }
-  cell = grid.nearest(turning.to_moon(grain.at.xy()) + heap.center)
+  cell = grid.nearest(turning.to_moon(grain.at.xy()) + moon_mass.center)
   if is_seed or grain.at.z.abs() < mass.height(piles[cell]) { cell } else { none }
 }
 

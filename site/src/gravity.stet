@@ -31,9 +31,9 @@ data Rod { at: Vec2, height: F64, grains: F64 }
 pub type Field { nodes: List<Vec3>, rods: List<Rod> = [], grains: F64 = 0.0, next_row: Int = 0 }
 pub Field is Bytes
 
-pub fn Field.new(piles: [Size], heap: Mass) -> Field {
+pub fn Field.new(piles: [Size], moon_mass: Mass) -> Field {
   var field = Field { nodes: List.filled(node_count, vec3(0, 0, 0)) }
-  for _ in 0..across { field.refresh_row(piles, heap) }
+  for _ in 0..across { field.follow_piles(piles, moon_mass) }
   field
 }
 
@@ -43,7 +43,7 @@ pub fn Field.is_sound(self) -> Bool {
   if @nodes.size != node_count or @rods.size > blocks * blocks { return false }
   if not (0 <= @next_row < across and 0.0 <= @grains <= F64(rubble.total)) { return false }
   var renewed = copy self
-  while renewed.next_row != 0 { renewed.renew_row() }
+  while renewed.next_row != 0 { renewed.renew_next_row() }
   @nodes.all(is_sound_pull) and renewed.nodes.all(is_sound_pull)
 }
 
@@ -52,12 +52,17 @@ pub fn Field.is_sound(self) -> Bool {
 fn is_sound_pull(pull: Vec3) -> Bool { pull.length() <= 40.0 and pull.z <= 0.0 }
 
 // The heap changes slowly, so each step renews one row, and the whole field takes half a second.
-pub fn Field.refresh_row(edit self, piles: [Size], heap: Mass) {
-  if @next_row == 0 { (@rods, @grains) = (lump(piles, heap), F64(heap.grains)) }
-  @renew_row()
+// The piles are lumped into rods afresh before the first row.
+pub fn Field.follow_piles(edit self, piles: [Size], moon_mass: Mass) {
+  if @next_row == 0 {
+    (@rods, @grains) = (lump(piles, moon_mass), F64(moon_mass.grains))
+  }
+
+  @renew_next_row()
 }
 
-fn Field.renew_row(edit self) {
+// Sums the pulls of the rods as they stand, at each node of the next row.
+fn Field.renew_next_row(edit self) {
   y = F64(@next_row * spacing - extent)
   for column in 0..across {
     for layer in 0..layers {
@@ -69,13 +74,13 @@ fn Field.renew_row(edit self) {
   @next_row = (@next_row + 1) % across
 }
 
-fn lump(piles: [Size], heap: Mass) -> List<Rod> {
+fn lump(piles: [Size], moon_mass: Mass) -> List<Rod> {
   var rods = List.filled(blocks * blocks, Rod { at: vec2(0, 0), height: 0.0, grains: 0.0 })
-  for cell in heap.cells {
+  for cell in moon_mass.cells {
     edit rod = rods[cell / grid.width / spacing * blocks + cell % grid.width / spacing]
     rod.grains += F64(piles[cell])
     share = F64(piles[cell]) / rod.grains
-    rod.at = rod.at.mix(grid.offset(cell, heap.center), share)
+    rod.at = rod.at.mix(grid.offset(cell, moon_mass.center), share)
     rod.height += (mass.height(piles[cell]) - rod.height) * share
   }
 

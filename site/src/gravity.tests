@@ -6,10 +6,10 @@ import ./shapes { Shape }
 import ./world { World }
 
 // Newton's law, a grain at a time, for the grains and their mirror images.
-fn exact_pull(piles: [Size], heap: Mass, place: Vec3) -> Vec3 {
+fn exact_pull(piles: [Size], moon_mass: Mass, place: Vec3) -> Vec3 {
   var sum = vec3(0, 0, 0)
-  for cell in heap.cells {
-    foot = grid.offset(cell, heap.center)
+  for cell in moon_mass.cells {
+    foot = grid.offset(cell, moon_mass.center)
     for level in -piles[cell]..piles[cell] {
       toward = vec3(foot.x, foot.y, (F64(level) + 0.5) / 6.0) - place
       sum += toward / toward.length().powi(3)
@@ -21,12 +21,12 @@ fn exact_pull(piles: [Size], heap: Mass, place: Vec3) -> Vec3 {
 
 test "the coarse field is close to the sum over every grain" {
   piles = Shape.peanut.heap(1).piles
-  heap = Mass.of(piles, vec2(0, 0))
-  field = Field(piles, heap)
+  moon_mass = Mass.of(piles, vec2(0, 0))
+  field = Field(piles, moon_mass)
   for place in [
     vec3(53, 3, 0), vec3(9, -22, 5), vec3(-14, 2, 26), vec3(25, 5, -22), vec3(0, 150, 9),
   ] {
-    exact = exact_pull(piles, heap, place)
+    exact = exact_pull(piles, moon_mass, place)
     expect (field.at(place) - exact).length() < 0.05 * exact.length()
   }
 }
@@ -44,20 +44,20 @@ test "a ball pulls as hard as its limit of spin implies" {
 
 test "the field follows the heap as it changes" {
   (ball, peanut) = (Shape.ball.heap(1).piles, Shape.peanut.heap(1).piles)
-  heap = Mass.of(peanut, vec2(0, 0))
+  moon_mass = Mass.of(peanut, vec2(0, 0))
   var field = Field(ball, Mass.of(ball, vec2(0, 0)))
-  expect field.nodes != Field(peanut, heap).nodes
-  for _ in 0..across { field.refresh_row(peanut, heap) }
-  expect field.nodes == Field(peanut, heap).nodes
+  expect field.nodes != Field(peanut, moon_mass).nodes
+  for _ in 0..across { field.follow_piles(peanut, moon_mass) }
+  expect field.nodes == Field(peanut, moon_mass).nodes
 }
 
 // Newton's law at the top of a pile, where the slide rule reads it. A sum over points is no good
 // here, since the nearest would outweigh the rest. So each pile is a solid column from its top to
 // its mirror image's, which is summed exactly along its length, and a near one is cut in 36.
-fn solid_pull(piles: [Size], heap: Mass, place: Vec3) -> Vec3 {
+fn solid_pull(piles: [Size], moon_mass: Mass, place: Vec3) -> Vec3 {
   var sum = vec3(0, 0, 0)
-  for cell in heap.cells {
-    middle = grid.offset(cell, heap.center) - place.xy()
+  for cell in moon_mass.cells {
+    middle = grid.offset(cell, moon_mass.center) - place.xy()
     (below_top, below_bottom) = (place.z - F64(piles[cell]) / 6.0, place.z + F64(piles[cell]) / 6.0)
     cuts = if middle.length_squared() < 9.0 { 6 } else { 1 }
     for k in 0..cuts * cuts {
@@ -75,10 +75,10 @@ fn solid_pull(piles: [Size], heap: Mass, place: Vec3) -> Vec3 {
 
 test "solid columns pull as their grains do, from a little way off" {
   piles = Shape.peanut.heap(1).piles
-  heap = Mass.of(piles, vec2(0, 0))
+  moon_mass = Mass.of(piles, vec2(0, 0))
   for place in [vec3(53, 3, 0), vec3(9, -22, 5), vec3(-14.5, 2, 26)] {
-    exact = exact_pull(piles, heap, place)
-    solid = solid_pull(piles, heap, place)
+    exact = exact_pull(piles, moon_mass, place)
+    solid = solid_pull(piles, moon_mass, place)
     expect (solid - exact).length() < 0.002 * exact.length()
   }
 }
@@ -88,11 +88,15 @@ data Error { mean_percent: F64, worst_percent: F64, mean_degrees: F64, worst_deg
 
 fn surface_error(body: Moon, stride: Int) -> Error {
   piles = body.rubble.piles
-  heap = Mass.of(piles, body.mass.center)
+  moon_mass = Mass.of(piles, body.mass.center)
   var percents = List<F64>(), degrees = List<F64>()
-  for index in 0..heap.cells.size by stride {
-    cell = heap.cells[index]
-    exact = solid_pull(piles, heap, Vec3.of(grid.offset(cell, heap.center), F64(piles[cell]) / 6.0))
+  for index in 0..moon_mass.cells.size by stride {
+    cell = moon_mass.cells[index]
+    exact = solid_pull(
+      piles,
+      moon_mass,
+      Vec3.of(grid.offset(cell, moon_mass.center), F64(piles[cell]) / 6.0),
+    )
     given = body.forces_on(cell).gravity
     found = vec3(F64(given.x), F64(given.y), F64(given.z)) / 50.0
     percents.push((found - exact).length() / exact.length() * 100.0)

@@ -76,11 +76,11 @@ pub fn Moon.new(shape: Shape, rate: F64, seed: u16 = 1) -> Moon {
 }
 
 pub fn Moon.of(take heap: Rubble, rate: F64, seed: u16) -> Moon {
-  balance = Mass.of(heap.piles, vec2(0, 0))
+  moon_mass = Mass.of(heap.piles, vec2(0, 0))
   Moon {
-    field: Field(heap.piles, balance),
+    field: Field(heap.piles, moon_mass),
     rubble: heap,
-    mass: balance,
+    mass: moon_mass,
     ground: Ground(),
     spin: Spin(rate),
     dice: Dice(seed),
@@ -159,7 +159,7 @@ pub fn Moon.step(edit self) {
   @fly()
   @thin_the_sky()
   @mass = Mass.of(@rubble.piles, @mass.center)
-  @field.refresh_row(@rubble.piles, @mass)
+  @field.follow_piles(@rubble.piles, @mass)
   @ground.age(@mass.cells, step_seconds)
   @ground.spread_quakes(@mass.cells, step_seconds)
 

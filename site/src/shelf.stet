@@ -55,8 +55,10 @@ fn Label.of(body: Moon) -> Label {
   }
 }
 
-// By key, with none for a moon that can't be read. Kept moons never change, so each is read once.
-var labels = Map<Text, Label?>()
+type Preview = pending | unreadable | ready(Label)
+
+// These are by key. Kept moons never change, so each is read once.
+var previews = Map<Text, Preview>()
 
 // This is none if the browser can't read the file at all.
 fn moon_in(file: File) -> World? fails Refusal {
@@ -64,14 +66,14 @@ fn moon_in(file: File) -> World? fails Refusal {
   moon_file.read(try await Files.read_bytes(Files.slice(file, 0, file_limits.most_bytes + 1)))
 }
 
-fn kept_world(moon: Kept) -> World? {
-  await moon_in(moon.file) catch _ { none }
+fn kept_world(kept_moon: Kept) -> World? {
+  await moon_in(kept_moon.file) catch _ { none }
 }
 
 pub view Shelf() {
   var name = ""
   var notice = ""
-  var moons: List<Kept>? = none
+  var kept_moons: List<Kept>? = none
   var changes = 0
   live other_tabs = storage.watch(kept.prefix, on.outside_change: @changes += 1)
 
@@ -83,12 +85,16 @@ pub view Shelf() {
       return
     }
 
-    @moons = copy listed
-    @labels.retain((key, _) => listed.any(moon => moon.key == key))
-    for moon in listed {
-      if @labels.has(moon.key) { continue }
-      found = await kept_world(moon)
-      @labels[moon.key] = found.map(world => Label.of(world.moon))
+    @kept_moons = copy listed
+    @previews.retain((key, _) => listed.any(kept_moon => kept_moon.key == key))
+    for kept_moon in listed {
+      if @previews.has(kept_moon.key) { continue }
+      found = await kept_world(kept_moon)
+      @previews[kept_moon.key] = if found is some(world) {
+        :ready(Label.of(world.moon))
+      } else {
+        :unreadable
+      }
     }
   }
 
@@ -117,21 +123,21 @@ pub view Shelf() {
     @changes += 1
   }
 
-  action open_kept(moon: Kept) {
+  action open_kept(kept_moon: Kept) {
     restart if running
 
-    found = await kept_world(moon) else {
-      @labels[moon.key] = none
+    found = await kept_world(kept_moon) else {
+      @previews[kept_moon.key] = :unreadable
       return
     }
 
     bring_back(found)
   }
 
-  action delete(moon: Kept) {
+  action delete(kept_moon: Kept) {
     skip if running
 
-    question = "Delete “{moon.name}”?"
+    question = "Delete “{kept_moon.name}”?"
     if not await dialog.confirm(
       question,
       "Undo can't bring it back.",
@@ -141,7 +147,7 @@ pub view Shelf() {
       return
     }
 
-    @notice = if await kept.delete(moon.key) { "" } else { "This browser wouldn't delete it." }
+    @notice = if await kept.delete(kept_moon.key) { "" } else { "This browser wouldn't delete it." }
     @changes += 1
   }
 
@@ -202,11 +208,11 @@ pub view Shelf() {
       </button>
     </form>
     <p class="notice" role="status">{@notice}</p>
-    if @moons is some(moons) {
-      if moons.is_empty() { <p class="muted">"No moons are kept here yet."</p> }
+    if @kept_moons is some(kept_moons) {
+      if kept_moons.is_empty() { <p class="muted">"No moons are kept here yet."</p> }
       <ul aria-label="Kept moons" tabindex="-1">
-        for moon in moons {
-          <Row moon={moon} on.open={open_kept(moon)} on.delete={delete(moon)}/>
+        for kept_moon in kept_moons {
+          <Row kept_moon={kept_moon} on.open={open_kept(kept_moon)} on.delete={delete(kept_moon)}/>
         }
       </ul>
     }
@@ -214,30 +220,30 @@ pub view Shelf() {
   <dialog.ConfirmDialog/>
 }
 
-view Row(moon: Kept, on.open, on.delete) {
-  name = moon.name
-  reading = copy @labels.get(moon.key)
+view Row(kept_moon: Kept, on.open, on.delete) {
+  name = kept_moon.name
+  preview = copy (@previews.get(kept_moon.key) else Preview.pending)
 
   <li>
     <div class="portrait">
-      if reading is some(some(label)) { <Portrait name={name} pixels={label.pixels}/> }
+      if preview is :ready(label) { <Portrait name={name} pixels={label.pixels}/> }
     </div>
     <div class="words">
       <strong>{name}</strong>
-      match reading {
-        none => <small>"Reading…"</small>
-        some(none) => <small class="danger">"This moon can't be read."</small>
-        some(some(label)) => {
+      match preview {
+        :pending => <small>"Reading…"</small>
+        :unreadable => <small class="danger">"This moon can't be read."</small>
+        :ready(label) => {
           <small>"{label.on_moon.with_commas()} grains on the moon"</small>
           <small>"One day: {day_length(label.rate)}"</small>
         }
       }
     </div>
     <div class="buttons">
-      <button aria-label="Open {name}" disabled={reading is some(none)} on.click={on.open()}>
+      <button aria-label="Open {name}" disabled={preview is :unreadable} on.click={on.open()}>
         "Open"
       </button>
-      <button class="ghost" aria-label="Download {name}" on.click={Files.download(moon.file)}>
+      <button class="ghost" aria-label="Download {name}" on.click={Files.download(kept_moon.file)}>
         "Download"
       </button>
       <button class="ghost" aria-label="Delete {name}" on.click={on.delete()}>"Delete"</button>

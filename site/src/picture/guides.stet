@@ -28,15 +28,15 @@ pub fn draw_balance_line(edit pass: RenderPass, body: Moon, lens: Lens) {
   )
 }
 
-// `rate` is the moon's, and `grip` is where the pointer holds the wheel.
-pub fn draw_wheel(edit pass: RenderPass, grip: Vec2, rate: F32, lens: Lens) {
-  pass.fill_with_alpha(:alpha, pixel => wheel_at(pixel.position_2d(), grip, rate, lens))
+// `rate` is the moon's, and `pointer` is where the wheel is held.
+pub fn draw_wheel(edit pass: RenderPass, pointer: Vec2, rate: F32, lens: Lens) {
+  pass.fill_with_alpha(:alpha, pixel => wheel_at(pixel.position_2d(), pointer, rate, lens))
 }
 
 // A thin circle, with chevrons near the pointer that sharpen as the moon turns faster.
-fn wheel_at(place: Vec2, grip: Vec2, rate: F32, lens: Lens) -> Rgba {
-  off_rim = (place.length() - grip.length()).abs()
-  along = grip.cross(place).atan2(grip.dot(place) + 0.001) * grip.length()
+fn wheel_at(place: Vec2, pointer: Vec2, rate: F32, lens: Lens) -> Rgba {
+  off_rim = (place.length() - pointer.length()).abs()
+  along = pointer.cross(place).atan2(pointer.dot(place) + 0.001) * pointer.length()
   rim = saturate(1 - off_rim / lens.pixel) * 0.15
   stripe = (fract((along + off_rim * rate * 2.5) / 4 + 0.5) - 0.5).abs()
   chevrons =

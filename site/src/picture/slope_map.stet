@@ -9,7 +9,7 @@ import ../moon { Moon }
 import ../slope
 import ./lens { Lens }
 import ./light
-import ./relief { Relief }
+import ./relief { Relief, normal_of }
 
 // `sine` is that of the pile's slope, and `down` is the direction of gravity and spin together.
 data Sounding { cell: u32, at: Vec2, sine: F32, down: Vec3 }
@@ -46,17 +46,17 @@ fn Sounding.of(body: Moon, cell: Cell) -> Sounding {
   }
 }
 
-pub fn SlopeMap.draw(self, edit pass: RenderPass, lens: Lens, ground: Relief) {
-  (sines, shade) = (@sines, ground.shade)
+pub fn SlopeMap.draw(self, edit pass: RenderPass, lens: Lens, relief: Relief) {
+  (sines, shade) = (@sines, relief.shade)
   pass.fill_with_alpha(:alpha, pixel => {
     uv = lens.map_uv(pixel.position_2d())
-    tint(sines.sample(uv), relief.normal_of(shade.sample(uv)))
+    tint(sines.sample(uv), normal_of(shade.sample(uv)))
   })
 
   pass.draw_quads(
     @soundings,
     :alpha,
-    pile => pile.arrow(relief.normal_of(shade.sample(lens.map_uv(pile.at)))),
+    pile => pile.arrow(normal_of(shade.sample(lens.map_uv(pile.at)))),
     (pixel, _) => white.with_alpha(arrow_cover(pixel.uv * 2 - 1)),
   )
 }

@@ -24,11 +24,11 @@ const grades = [
 // `facing` is the direction that the stone is turned to. One with no radius isn't drawn.
 data Stone { at: Vec2, radius: F32, facing: Vec2, freshness: F32, seed: u32 }
 
-pub fn draw(edit pass: RenderPass, ground: Relief, lens: Lens) {
-  shade = ground.shade
+pub fn draw(edit pass: RenderPass, relief: Relief, lens: Lens) {
+  shade = relief.shade
   for grade in grades {
     pass.draw_quads(
-      ground.tiles,
+      relief.tiles,
       :premultiplied,
       tile => resting(tile, grade, lens).quad(),
       (pixel, tile) => resting(tile, grade, lens).color_at(pixel, shade, lens),
@@ -36,7 +36,7 @@ pub fn draw(edit pass: RenderPass, ground: Relief, lens: Lens) {
   }
 
   pass.draw_quads(
-    ground.tiles,
+    relief.tiles,
     :premultiplied,
     tile => tumbling(tile, lens).quad(),
     (pixel, tile) => tumbling(tile, lens).color_at(pixel, shade, lens),
