@@ -219,19 +219,16 @@ fn Moon.try_piles(edit self) {
   }
 }
 
-// Returns the cell that the pile's top grain has slid to, if it moved and is still on the moon.
+// Slides a pile's top grain if its slope exceeds its grip and leads to a lower place, and may then
+// shed it. Returns the cell that it has slid to, if it moved and is still on the moon.
 fn Moon.try_slide(edit self, cell: Cell) -> ignorable Cell? {
-  // The rule is applied to this pile's own forces and grip, and nothing is shed without a slide.
+  // It slides just when both of those hold, for this pile's own forces and grip. Otherwise nothing
+  // changes, so nothing is shed without a slide.
   spec local = old slope.steepest(@rubble.piles, cell, @forces_on(cell))
-  claim if local.steepness <= old @ground.grip(cell) { @rubble.piles == old @rubble.piles }
-
-  // A grain never moves to a place that isn't lower.
-  claim if not (old self).leads_lower(cell, local.heading) { @rubble.piles == old @rubble.piles }
-  claim if result is some(to) { to == slide_rule.beside(cell, local.heading) }
-
   spec slides = (old self).gives_way(cell) and (old self).leads_lower(cell, local.heading)
   claim if not slides { result is none and identical(self, old self) }
   claim if slides { @rubble.slid_from == old @rubble.slid_from + [cell] }
+  claim if result is some(to) { to == slide_rule.beside(cell, local.heading) }
 
   // One grain leaves the pile, and it's either on the pile that's returned or in flight. So
   // shedding takes only the grain that has just slid, and leaves every other pile as it was.
@@ -248,13 +245,14 @@ fn Moon.try_slide(edit self, cell: Cell) -> ignorable Cell? {
 
   // Most piles hold, so the far end of the way is only looked at for one that doesn't.
   (forces, grip) = (@forces_on(cell), @ground.grip(cell))
-  descent = slope.steepest(@rubble.piles, cell, forces)
-  if descent.steepness <= grip { return none }
-  next = grid.neighbor(cell, descent.heading)
-  way = slope.step_toward(@rubble.piles, cell, descent.heading)
+  heading = try slope.slide_heading(@rubble.piles, cell, forces, grip)
+  next = grid.neighbor(cell, heading)
+  way = slope.step_toward(@rubble.piles, cell, heading)
   if not slope.ends_lower(forces, @forces_above(next), way) { return none }
 
-  heading = try @rubble.slide(cell, forces, grip)
+  // The heading was needed first, to find that far end. Rubble applies the same rule again instead
+  // of taking a heading, so that no caller can move a grain that should hold.
+  _ = try @rubble.slide(cell, forces, grip)
   @ground.follow_slide(cell, heading)
   @lately_slid += 1.0
 

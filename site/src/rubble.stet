@@ -118,13 +118,9 @@ pub fn Rubble.slide(edit self, cell: Cell, forces: Forces, grip: Grip) -> Headin
       }
   }
 
-  // However slopes are measured, no grain may slide uphill or along the level.
-  claim if result is some(heading) {
-    slope.work(forces, slope.step_toward(before, cell, heading)) > 0
-  }
-
-  // The same again, in terms that share nothing with the code. The neighbor is the steepest if its
-  // slope would exceed any grip that another's would.
+  // The same again, in terms that share nothing with the code. No grain slides uphill or along the
+  // level, and the neighbor is the steepest if its slope would exceed any grip that another's
+  // would.
   claim (result is not none) == gives_way(before, cell, forces, grip)
   claim if result is some(heading) {
     way = way_to(before, cell, heading)
@@ -135,15 +131,13 @@ pub fn Rubble.slide(edit self, cell: Cell, forces: Forces, grip: Grip) -> Headin
       }
   }
 
-  if @piles[cell] == 0 { return none }
-  descent = slope.steepest(@piles, cell, forces)
-  if descent.steepness <= grip { return none }
-  next = grid.neighbor(cell, descent.heading)
+  heading = try slope.slide_heading(@piles, cell, forces, grip)
+  next = grid.neighbor(cell, heading)
   @piles[cell] -= 1
   @piles[next] += 1
   @laid_on = proof_only(@laid_on + [next])
   @slid_from = proof_only(@slid_from + [cell])
-  descent.heading
+  heading
 }
 
 // Puts the top grain of a pile in flight, if there is one.

@@ -1,5 +1,5 @@
-// The rule for when a resting grain slides, and where to. It's all in whole numbers, so that it can
-// be proved.
+// The rule for when a resting grain slides, and where to, which is `slide_heading` at the end. It's
+// all in whole numbers, so that it can be proved.
 import ./grid { Cell, Heading }
 import ./slide_rule { Way, dips_beyond, is_too_steep, sine_exceeds, way_to }
 
@@ -118,4 +118,14 @@ pub fn steepest(piles: [Size], cell: Cell, forces: Forces) -> Descent {
   }
 
   best
+}
+
+// The slide rule: a pile's top grain goes down its steepest slope, if that exceeds its grip. This
+// is none if it holds, or there's no grain.
+pub fn slide_heading(piles: [Size], cell: Cell, forces: Forces, grip: Grip) -> Heading? {
+  require piles.size == grid.cell_count
+
+  if piles[cell] == 0 { return none }
+  descent = steepest(piles, cell, forces)
+  if descent.steepness > grip { descent.heading } else { none }
 }
