@@ -1,8 +1,35 @@
 import test_tabs { css, open_tab, wait }
-import ./page_helpers { color, day, grains, open_drawn, open_for }
+import ./page_helpers { choose_moon, color, counts, day, grains, open_drawn, open_for }
 import ./shapes
 
 with test_tabs
+
+test "README.md's first play goes as it's written, however long the moon is watched" {
+  set_time_limit(20m)
+  (watched_longer, undos) = each((0s, 1), (21s, 2))
+  tab = open_for(:mouse)
+  wait(3s)
+  tab.press("p")
+  choose_moon(tab, "Ball")
+  whole = counts(tab)
+  expect day(tab) == "3 h 21 min" and whole.1 == 0
+
+  tab.key_down("right")
+  wait(500ms)
+  for _ in 0..25 { tab.key_repeat("right") }
+  tab.key_up("right")
+  wait(2s)
+  expect (tab.value("Spin"), day(tab)) == ("0.9", "1 h 56 min")
+
+  tab.press("p")
+  wait(5s)
+  expect tab.texts(css(".mood")) == ["Shedding gravel"] and grains(tab, "in-flight") > 5000
+  wait(watched_longer)
+
+  tab.press("p")
+  for _ in 0..undos { tab.click("Undo") }
+  expect counts(tab) == whole and day(tab) == "3 h 21 min"
+}
 
 test "the readout gives the day, and says where every grain is" {
   set_time_limit(10m)
