@@ -33,7 +33,7 @@ pub fn Forces.down(self) -> Vector {
 }
 
 // The work that gravity and spin together do on a grain that takes this step.
-pub spec fn work(forces: Forces, step: Vector) -> Int {
+spec fn work(forces: Forces, step: Vector) -> Int {
   (forces.gravity.x + forces.spin.x) * step.x
     + (forces.gravity.y + forces.spin.y) * step.y
     + (forces.gravity.z + forces.spin.z) * step.z
